@@ -1,0 +1,16 @@
+# Notes
+
+## Open questions
+- **Which of two surveys from the same day is the newer?** A date can't say, so where they overlap the shallower reading governs, and then the lower id. A survey taken after dredging only replaces one from an earlier day. To replace one from the same day, withdraw that one.
+- **When is a survey old?** The spec gives no age, so each request gives a date, and a survey from before that day is old. Age is reported, and never changes the route.
+- **What does the clearance width cover?** Here it is all the water nearer to the route than half the width, in every direction, and at both ends too. So the entrance and the berth are where the vessel's *center* is, and have to be half the width from a quay or the chart's edge. Length, turning circles and tides are the caller's business.
+- **Should a survey dated in the future be refused?** The library has no clock, so it isn't. A mistyped year governs its cells until the survey is withdrawn.
+
+## Rules that must always hold
+1. A cell shows the shallowest reading of the newest survey that measured it, and no depth if none did.
+2. A vessel is never sent over water that is unsurveyed, off the chart, or shallower than the depth it was told, anywhere in its clearance width.
+3. No route to the berth is deeper than the one returned, and a berth is only called unreachable if there is no route.
+4. The limiting cell is under the route, and is exactly as deep as the passage.
+5. Every old survey that governs a cell under the route is reported, and no other.
+6. Withdrawing a survey gives the same answers as if it had never been added.
+7. A refused change leaves the chart as it was.
