@@ -1,0 +1,72 @@
+// The harbor's cells, and the rule for which sounding governs each of them.
+
+import time
+
+// A place in the grid, counted from 0.
+pub data Cell { column: i32, row: i32 }
+
+// A calendar day. Unlike a time.Date it can hold February 30, so that a bad date in the caller's
+// files is refused, and doesn't stop the caller's process.
+pub data Date { year: u16, month: u8, day: u8 }
+pub Date is Ordered
+
+pub fn Date.is_valid(self) -> Bool { time.Date.of(@year, @month, @day) is not none }
+
+// A depth, with the survey that measured it.
+pub data Sounding { survey_id: Int, date: Date, depth_cm: i32 }
+
+// The newer sounding wins, and then the shallower. The id settles what's left, so that the order in
+// which surveys arrive never matters.
+pub fn Sounding.outranks(self, other: Sounding) -> Bool {
+  if @date != other.date { return @date > other.date }
+  if @depth_cm != other.depth_cm { return @depth_cm < other.depth_cm }
+  @survey_id < other.survey_id
+}
+
+// A count or a length, which C passes as an int32_t.
+pub type Positive = Int where 1 <= it <= 2_147_483_647
+
+// The sounding that governs each cell, by row and then column. An unsurveyed cell has none.
+pub type Grid {
+  pub readonly columns: Positive,
+  pub readonly rows: Positive,
+  pub readonly cells: List<List<Sounding?>>,
+}
+  claim @cells.size == @rows and every line in @cells { line.size == @columns }
+
+pub fn Grid.new(columns: Positive, rows: Positive) -> Grid {
+  claim result.columns == columns and result.rows == rows
+  claim every cell: Cell { result.at(cell) is none }
+
+  unsurveyed: Sounding? = none
+  Grid { columns, rows, cells: List.filled(rows, List.filled(columns, unsurveyed)) }
+}
+
+pub fn Grid.has(self, cell: Cell) -> Bool { 0 <= cell.column < @columns and 0 <= cell.row < @rows }
+
+// A cell that's off the grid is unsurveyed.
+pub fn Grid.at(self, cell: Cell) -> Sounding? {
+  if @has(cell) { @cells[cell.row][cell.column] } else { none }
+}
+
+// Has `sounding` govern the cell, if it outranks what's there.
+pub fn Grid.offer(edit self, cell: Cell, sounding: Sounding) {
+  require @has(cell)
+
+  claim @columns == old @columns and @rows == old @rows
+  claim every other: Cell { other == cell or @at(other) == (old self).at(other) }
+  claim @at(cell) == match (old self).at(cell) {
+    some(held) if held.outranks(sounding) => held
+    else => sounding
+  }
+
+  if @at(cell) is some(held) and held.outranks(sounding) { return }
+  @cells[cell.row][cell.column] = sounding
+}
+
+// Each sounding of the earlier grid is still there, or has been outranked.
+pub spec fn Grid.supersedes(self, earlier: Grid) -> Bool {
+  @columns == earlier.columns and @rows == earlier.rows and every cell: Cell {
+    if earlier.at(cell) is some(held) { @at(cell) is some(shown) and not held.outranks(shown) }
+  }
+}

@@ -1,0 +1,65 @@
+const here = Cell { column: 1, row: 0 }
+const there = Cell { column: 2, row: 1 }
+
+fn in_year(year: u16) -> Date { Date { year, month: 6, day: 15 } }
+
+fn survey_of(id: Int, date: Date, depths: [(Cell, i32)]) -> Survey {
+  Survey { id, date, readings: depths.map(((cell, depth_cm)) => Reading { cell, depth_cm }) }
+}
+
+fn chart_with(all: [Survey]) -> Chart {
+  var chart = Chart.new(3, 2, 100)
+  for survey in all { chart.add(survey) }
+  chart
+}
+
+test "a chart needs cells, and they need a size" {
+  expect Chart.new(each(0, -1), 2, 100) fails :no_cells
+  expect Chart.new(2, 0, 100) fails :no_cells
+  expect Chart.new(2, 2, 0) fails :invalid_cell_size
+}
+
+test "a cell has no depth until it's surveyed" {
+  chart = chart_with([survey_of(1, in_year(2026), [(here, 900)])])
+  expect chart.sounding(there) is none
+  expect chart.sounding(Cell { column: each(-1, 3), row: 0 }) is none
+}
+
+test "the newest survey's shallowest reading governs, whichever survey comes first" {
+  silted = survey_of(1, in_year(2020), [(here, 500), (there, -40)])
+  dredged = survey_of(2, in_year(2026), [(here, 1210), (here, 1180), (here, 1250)])
+  chart = chart_with(if each(true, false) { [silted, dredged] } else { [dredged, silted] })
+  expect chart.sounding(here) == Sounding { survey_id: 2, date: in_year(2026), depth_cm: 1180 }
+  expect chart.sounding(there) == Sounding { survey_id: 1, date: in_year(2020), depth_cm: -40 }
+}
+
+test "dates are compared by year, month and day" {
+  later = each(
+    Date { year: 2026, month: 6, day: 16 },
+    Date { year: 2026, month: 7, day: 1 },
+    Date { year: 9999, month: 1, day: 1 },
+  )
+  chart =
+    chart_with([survey_of(2, later, [(here, 900)]), survey_of(1, in_year(2026), [(here, 500)])])
+  expect chart.sounding(here)?.survey_id == 2
+}
+
+test "of surveys from one day the shallower governs, and then the lower id" {
+  first = survey_of(1, in_year(2026), [(here, 900), (there, 700)])
+  second = survey_of(2, in_year(2026), [(here, 800), (there, 700)])
+  chart = chart_with(if each(true, false) { [first, second] } else { [second, first] })
+  expect chart.sounding(here)?.survey_id == 2
+  expect chart.sounding(there)?.survey_id == 1
+}
+
+test "a refused survey leaves nothing behind" {
+  var chart = chart_with([survey_of(1, in_year(2026), [])])
+  outside = Cell { column: 0, row: each(-1, 2) }
+  expect chart.add(survey_of(1, in_year(2027), [(here, 900)])) fails :duplicate_id
+  expect chart.add(survey_of(2, Date { year: 2026, month: 2, day: 29 }, [
+    (here, 900),
+  ])) fails :invalid_date
+  expect chart.add(survey_of(2, in_year(2026), [(here, 900), (outside, 900)])) fails :off_chart(1)
+  expect chart.sounding(here) is none
+  chart.add(survey_of(2, Date { year: 2024, month: 2, day: 29 }, [(here, 900)]))
+}

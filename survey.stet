@@ -1,0 +1,58 @@
+// Dated sets of depth measurements, and how they are laid on the grid.
+
+import ./grid { Cell, Date, Grid, Sounding }
+
+// One measurement, in centimeters below the chart's datum. A bank that dries is negative.
+pub data Reading { cell: Cell, depth_cm: i32 }
+
+// The caller chooses the id. The readings may be in any order, with any number for one cell.
+pub data Survey { id: Int, date: Date, readings: List<Reading> }
+
+pub fn Survey.sounding(self, reading: Reading) -> Sounding {
+  Sounding { survey_id: @id, date: @date, depth_cm: reading.depth_cm }
+}
+
+// The sounding is one of this survey's readings of the cell.
+pub spec fn Survey.measured(self, cell: Cell, sounding: Sounding) -> Bool {
+  sounding.survey_id == @id and sounding.date == @date and any reading in @readings {
+    reading.cell == cell and reading.depth_cm == sounding.depth_cm
+  }
+}
+
+// The grid shows this reading, or else a newer one, or else one from the same day that's shallower,
+// or as shallow with a lower id.
+pub spec fn Survey.is_heeded_at(self, reading: Reading, depths: Grid) -> Bool {
+  shown = depths.at(reading.cell) else return false
+  (@date, shown.depth_cm, shown.survey_id) < (shown.date, reading.depth_cm, @id)
+    or (@date, shown.depth_cm, shown.survey_id) == (shown.date, reading.depth_cm, @id)
+}
+
+pub spec fn Survey.is_heeded(self, depths: Grid) -> Bool {
+  every reading in @readings { @is_heeded_at(reading, depths) }
+}
+
+// Offers each reading to its cell. Doing that a second time changes nothing.
+pub fn Survey.lay_on(self, edit depths: Grid) {
+  proved require every reading in @readings { depths.has(reading.cell) }
+
+  claim depths.supersedes(old depths) and @explains(old depths, depths) and @is_heeded(depths)
+
+  for done, reading in @readings {
+    invariant depths.supersedes(old depths) and @explains(old depths, depths)
+    invariant every i in 0..done { @is_heeded_at(@readings[i], depths) }
+
+    depths.offer(reading.cell, @sounding(reading))
+  }
+}
+
+// Each cell that changed now shows a reading from this survey.
+pub spec fn Survey.explains(self, before: Grid, after: Grid) -> Bool {
+  every cell: Cell {
+    after.at(cell) == before.at(cell) or (after.at(cell) is some(shown) and @measured(cell, shown))
+  }
+}
+
+pub proof fn stays_heeded(survey: Survey, before: Grid, after: Grid) {
+  require survey.is_heeded(before), after.supersedes(before)
+  claim survey.is_heeded(after)
+}
