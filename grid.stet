@@ -64,9 +64,39 @@ pub fn Grid.offer(edit self, cell: Cell, sounding: Sounding) {
   @cells[cell.row][cell.column] = sounding
 }
 
+// Makes each cell that this survey governs unsurveyed.
+pub fn Grid.erase(edit self, survey_id: Int) {
+  claim @columns == old @columns and @rows == old @rows
+  claim every cell: Cell { @at(cell) == unless_from((old self).at(cell), survey_id) }
+
+  for edit line in @cells { erase_line(edit line, survey_id) }
+}
+
+fn erase_line(edit line: [Sounding?], survey_id: Int) {
+  claim every i in 0..line.size { line[i] == unless_from((old line)[i], survey_id) }
+
+  for edit held in line { held = unless_from(held, survey_id) }
+}
+
+fn unless_from(sounding: Sounding?, survey_id: Int) -> Sounding? {
+  if sounding?.survey_id == survey_id { none } else { sounding }
+}
+
 // Each sounding of the earlier grid is still there, or has been outranked.
 pub spec fn Grid.supersedes(self, earlier: Grid) -> Bool {
   @columns == earlier.columns and @rows == earlier.rows and every cell: Cell {
     if earlier.at(cell) is some(held) { @at(cell) is some(shown) and not held.outranks(shown) }
+  }
+}
+
+pub proof fn same_cells_same_grid(a: Grid, b: Grid) {
+  require a.columns == b.columns, a.rows == b.rows, every cell: Cell { a.at(cell) == b.at(cell) }
+  claim identical(a, b)
+
+  prove every row in 0..a.rows { a.cells[row] == b.cells[row] } by {
+    prove every column in 0..a.columns { a.cells[row][column] == b.cells[row][column] } by {
+      cell = Cell { column: i32(column), row: i32(row) }
+      prove a.at(cell) == b.at(cell)
+    }
   }
 }

@@ -24,11 +24,7 @@ pub type Chart { cell_cm: Positive, surveys: List<Survey>, depths: Grid }
   // No reading is newer than what its cell shows, or as new and shallower.
   claim every survey in @surveys { survey.is_heeded(@depths) }
   // No depth is made up, or left over from a survey that's gone.
-  claim every cell: Cell {
-    if @depths.at(cell) is some(shown) {
-      any survey in @surveys { survey.measured(cell, shown) }
-    }
-  }
+  claim surveys.account_for(@surveys, @depths)
 
 // Makes an unsurveyed chart of square cells, each `cell_cm` on a side.
 export fn Chart.new(columns: i32, rows: i32, cell_cm: i32) -> Chart fails ChartError {
@@ -47,6 +43,7 @@ export fn Chart.new(columns: i32, rows: i32, cell_cm: i32) -> Chart fails ChartE
 export fn Chart.add(edit self, survey: Survey) fails SurveyError {
   claim fails == ((old self).refusal(survey) is not none)
   claim if succeeds { @surveys == old @surveys + [survey] } else { identical(self, old self) }
+  claim @has_shape_of(old self)
 
   if @refusal(survey) is some(reason) { fail reason }
   survey.lay_on(edit @depths)
@@ -67,6 +64,42 @@ fn Chart.refusal(self, survey: Survey) -> SurveyError? {
   none
 }
 
+// Takes a survey out, and gives its cells back to the surveys under it. Returns false if the chart
+// has no survey with this id.
+export fn Chart.withdraw(edit self, survey_id: Int) -> Bool {
+  claim result == (old @surveys).any(survey => survey.id == survey_id)
+  claim @surveys == (old @surveys).filter(survey => survey.id != survey_id)
+  claim @has_shape_of(old self)
+
+  count = @surveys.size
+  @surveys.retain(survey => survey.id != survey_id)
+  if @surveys.size == count { return false }
+
+  @depths.erase(survey_id)
+  surveys.lay_all(@surveys, edit @depths)
+  true
+}
+
 // Returns a cell's depth and the survey that governs it, or none if the cell is unsurveyed or off
 // the chart.
 export fn Chart.sounding(self, cell: Cell) -> Sounding? { @depths.at(cell) }
+
+pub spec fn Chart.has_shape_of(self, other: Chart) -> Bool {
+  @cell_cm == other.cell_cm
+    and @depths.columns == other.depths.columns
+    and @depths.rows == other.depths.rows
+}
+
+// A chart's depths, from which every answer comes, depend only on which surveys are in force. So
+// neither their order nor a survey that was withdrawn leaves any trace.
+pub proof fn history_leaves_no_trace(a: Chart, b: Chart) {
+  require a.has_shape_of(b)
+  require every survey in a.surveys { b.surveys.has(survey) }
+  require every survey in b.surveys { a.surveys.has(survey) }
+
+  claim identical(a.depths, b.depths)
+
+  prove every cell: Cell { a.depths.at(cell) == b.depths.at(cell) }
+
+  grid.same_cells_same_grid(a.depths, b.depths)
+}

@@ -63,3 +63,58 @@ test "a refused survey leaves nothing behind" {
   expect chart.sounding(here) is none
   chart.add(survey_of(2, Date { year: 2024, month: 2, day: 29 }, [(here, 900)]))
 }
+
+test "withdrawing a survey uncovers what was under it, and frees its id" {
+  under = survey_of(1, in_year(2020), [(here, 500)])
+  over = survey_of(2, in_year(2026), [(here, 1200), (there, 1200)])
+  var chart = chart_with([under, over])
+  expect chart.withdraw(2)
+  expect chart.sounding(here)?.depth_cm == 500
+  expect chart.sounding(there) is none
+  expect not chart.withdraw(2)
+  expect chart == chart_with([under])
+  chart.add(over)
+  expect chart.sounding(here)?.depth_cm == 1200
+}
+
+// With so few values, generated surveys often overlap and tie.
+type Few = u8 where it < 3
+type Change = add(Few, Few, List<(Few, Few)>) | withdraw(Few)
+
+test "after any changes, a chart is the one that its remaining surveys would make" (
+  changes: List<Change>,
+) {
+  var chart = chart_with([]), kept = List<Survey>()
+  for change in changes {
+    match change {
+      :add(id, year, depths) => {
+        readings = depths.map(((column, depth)) => (Cell { column, row: 0 }, i32(depth)))
+        survey = survey_of(id, in_year(year), readings)
+        if kept.any(held => held.id == id) {
+          expect chart.add(survey) fails :duplicate_id
+        } else {
+          chart.add(survey)
+          kept.push(survey)
+        }
+      }
+      :withdraw(id) => {
+        expect chart.withdraw(id) == kept.any(held => held.id == id)
+        kept.retain(held => held.id != id)
+      }
+    }
+
+    expect chart == chart_with(kept)
+    for column in 0..3 {
+      cell = Cell { column: i32(column), row: 0 }
+      expect chart.sounding(cell)?.depth_cm == depth_by_the_spec(kept, cell)
+    }
+  }
+}
+
+fn depth_by_the_spec(all: [Survey], cell: Cell) -> i32? {
+  covering = all.filter(survey => survey.readings.any(reading => reading.cell == cell))
+  newest = try covering.map(survey => survey.date.year).max()
+  readings =
+    covering.filter(survey => survey.date.year == newest).flat_map(survey => survey.readings)
+  readings.filter(reading => reading.cell == cell).map(reading => reading.depth_cm).min()
+}

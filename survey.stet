@@ -45,6 +45,37 @@ pub fn Survey.lay_on(self, edit depths: Grid) {
   }
 }
 
+pub fn lay_all(surveys: [Survey], edit depths: Grid) {
+  proved require every survey in surveys {
+    every reading in survey.readings { depths.has(reading.cell) }
+  }
+
+  proved require account_for(surveys, depths)
+
+  claim depths.columns == old depths.columns and depths.rows == old depths.rows
+  claim account_for(surveys, depths) and every survey in surveys { survey.is_heeded(depths) }
+
+  for done, survey in surveys {
+    invariant depths.columns == old depths.columns and depths.rows == old depths.rows
+    invariant account_for(surveys, depths) and every i in 0..done { surveys[i].is_heeded(depths) }
+
+    spec before = depths
+    survey.lay_on(edit depths)
+    prove every i in 0..done { surveys[i].is_heeded(depths) } by {
+      stays_heeded(surveys[i], before, depths)
+    }
+  }
+}
+
+// Each sounding on the grid is a reading from one of these surveys.
+pub spec fn account_for(surveys: [Survey], depths: Grid) -> Bool {
+  every cell: Cell {
+    if depths.at(cell) is some(shown) {
+      any survey in surveys { survey.measured(cell, shown) }
+    }
+  }
+}
+
 // Each cell that changed now shows a reading from this survey.
 pub spec fn Survey.explains(self, before: Grid, after: Grid) -> Bool {
   every cell: Cell {
