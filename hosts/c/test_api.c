@@ -1,0 +1,55 @@
+// Tests the library as C sees it: what is copied, what is freed, and how each call fails.
+#include "check.h"
+
+static harbor_SoundingOrNone sounding(const harbor_Chart *chart, harbor_Cell at) {
+  return harbor_Chart_sounding(chart, &at);
+}
+
+static void test_the_chart_keeps_its_own_readings(void) {
+  harbor_Chart chart = new_chart(2, 1, 100);
+  harbor_Reading buffer[] = {reading(0, 0, 500)};
+  add(&chart, 1, 2020, buffer, 1);
+  buffer[0].depth_cm = 1200;
+  add(&chart, 2, 2026, buffer, 1);
+  CHECK(sounding(&chart, cell(0, 0)).value.depth_cm == 1200);
+  CHECK(!sounding(&chart, cell(1, 0)).is_some);
+
+  CHECK(harbor_Chart_withdraw(&chart, 2));
+  CHECK(!harbor_Chart_withdraw(&chart, 2));
+  harbor_SoundingOrNone shown = sounding(&chart, cell(0, 0));
+  CHECK(shown.is_some && shown.value.depth_cm == 500);
+  CHECK(shown.value.survey_id == 1 && shown.value.date.year == 2020);
+  harbor_drop_Chart(&chart);
+}
+
+static void test_bad_input_is_refused_without_stopping_the_process(void) {
+  harbor_ChartOrChartError made = harbor_Chart_new(INT32_MIN, 1, 100);
+  CHECK(made.kind == harbor_ChartOrChartError_failed && made.failed == harbor_ChartError_no_cells);
+
+  harbor_Chart chart = new_chart(2, 1, 100);
+  harbor_Reading readings[] = {reading(0, 0, 500), reading(INT32_MAX, 0, 500)};
+  harbor_Survey survey = {.id = 1, .readings = {.data = readings, .size = 2}};
+  harbor_NothingOrSurveyError added = harbor_Chart_add(&chart, &survey);
+  CHECK(added.kind == harbor_NothingOrSurveyError_failed);
+  CHECK(added.failed.kind == harbor_SurveyError_invalid_date);
+
+  survey.date = (harbor_Date){.year = 2026, .month = 1, .day = 31};
+  added = harbor_Chart_add(&chart, &survey);
+  CHECK(added.kind == harbor_NothingOrSurveyError_failed);
+  CHECK(added.failed.kind == harbor_SurveyError_off_chart && added.failed.off_chart == 1);
+  CHECK(!sounding(&chart, cell(0, 0)).is_some);
+
+  add(&chart, 1, 2026, NULL, 0);
+  harbor_drop_Chart(&chart);
+}
+
+static void test_a_heap_limit_stops_a_chart_that_is_too_large(void) {
+  harbor_Heap heap = {.limit = 16 << 20};
+  CHECK(harbor_TRY(&heap, harbor_Chart_new(10000, 10000, 100)) != harbor_RETURNED);
+}
+
+int main(void) {
+  test_the_chart_keeps_its_own_readings();
+  test_bad_input_is_refused_without_stopping_the_process();
+  test_a_heap_limit_stops_a_chart_that_is_too_large();
+}
