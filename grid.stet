@@ -12,8 +12,13 @@ pub Date is Ordered
 
 pub fn Date.is_valid(self) -> Bool { time.Date.of(@year, @month, @day) is not none }
 
+// Where depths are compared, this stands for unsurveyed water. It's shallower than any real depth.
+pub const impassable: i32 = -2_147_483_648
+
+pub type Depth = i32 where it > impassable
+
 // A depth, with the survey that measured it.
-pub data Sounding { survey_id: Int, date: Date, depth_cm: i32 }
+pub data Sounding { survey_id: Int, date: Date, depth_cm: Depth }
 
 // The newer sounding wins, and then the shallower. The id settles what's left, so that the order in
 // which surveys arrive never matters.

@@ -18,6 +18,8 @@ pub type SurveyError =
   | invalid_date
   // The reading at this index is outside the grid.
   | off_chart(Size)
+  // The reading at this index has the depth INT32_MIN, which is reserved for unsurveyed water.
+  | invalid_depth(Size)
 
 // The surveys that are in force, and the depths that they give.
 pub type Chart { cell_cm: Positive, surveys: List<Survey>, depths: Grid }
@@ -59,6 +61,10 @@ fn Chart.refusal(self, survey: Survey) -> SurveyError? {
   if not survey.date.is_valid() { return :invalid_date }
   if survey.readings.find_where(reading => not @depths.has(reading.cell)) is some(index) {
     return :off_chart(index)
+  }
+
+  if survey.readings.find_where(reading => reading.depth_cm == grid.impassable) is some(index) {
+    return :invalid_depth(index)
   }
 
   none

@@ -60,6 +60,7 @@ test "a refused survey leaves nothing behind" {
     (here, 900),
   ])) fails :invalid_date
   expect chart.add(survey_of(2, in_year(2026), [(here, 900), (outside, 900)])) fails :off_chart(1)
+  expect chart.add(survey_of(2, in_year(2026), [(here, i32.min_value())])) fails :invalid_depth(0)
   expect chart.sounding(here) is none
   chart.add(survey_of(2, Date { year: 2024, month: 2, day: 29 }, [(here, 900)]))
 }
