@@ -11,6 +11,24 @@ pub fn center_of(cell: Cell) -> Waypoint {
   Waypoint { x: 2 * cell.column + 1, y: 2 * cell.row + 1 }
 }
 
+// A move goes one cell along an axis, or half a cell's diagonal. These are so short that a vessel
+// passes over no cell that it doesn't cover at one end or the other. The lengths are in 99ths of a
+// cell.
+pub table Move | across: Int | along: Int | length: Int {
+  right        | 2           | 0          | 99
+  left         | -2          | 0          | 99
+  down         | 0           | 2          | 99
+  up           | 0           | -2         | 99
+  down_right   | 1           | 1          | 70
+  down_left    | -1          | 1          | 70
+  up_right     | 1           | -1         | 70
+  up_left      | -1          | -1         | 70
+}
+
+pub fn Waypoint.after(self, move: Move) -> Waypoint {
+  Waypoint { x: @x + move.across, y: @y + move.along }
+}
+
 // A value for every waypoint. Those beyond the lines all have the value `outside`.
 pub data Field<T: Plain> { lines: List<List<T>>, outside: T }
 
@@ -20,4 +38,15 @@ pub fn Field.has(self, point: Waypoint) -> Bool {
 
 pub fn Field.at(self, point: Waypoint) -> T {
   if @has(point) { @lines[point.y][point.x / 2] } else { @outside }
+}
+
+pub fn Field.set(edit self, point: Waypoint, value: T) {
+  require @has(point)
+
+  @lines[point.y][point.x / 2] = value
+}
+
+// Returns a field of the same shape that has one value everywhere.
+pub fn filled_like<T: Plain>(other: Field<i32>, value: T) -> Field<T> {
+  Field { lines: other.lines.map(line => List.filled(line.size, value)), outside: value }
 }
