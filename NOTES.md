@@ -14,3 +14,11 @@
 5. Every old survey that governs a cell under the route is reported, and no other.
 6. Withdrawing a survey gives the same answers as if it had never been added.
 7. A refused change leaves the chart as it was.
+
+## Other rules
+- Of the deepest routes, a shortest is returned. It holds each course for as long as that costs no distance.
+- If several cells under a route have its depth, the limiting cell is where the route last leaves the deeper water that joins the entrance, or at the entrance if that is itself so shallow. Among the cells under the vessel there, it's the one in the lowest row, and then the lowest column.
+- A cell that the edge of the clearance width only touches isn't under the vessel.
+- No vessel, however narrow, passes between two cells that meet only at a corner.
+- A survey may have no readings, and a withdrawn survey's id may be used again.
+- If the entrance is blocked, every berth gets that answer, even one that is blocked too.

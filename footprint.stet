@@ -44,3 +44,33 @@ pub fn span_around(coordinate: Int, distance: Size) -> Span {
     end: (coordinate + distance).floor_div(2) + 1,
   }
 }
+
+// Returns the columns that the disc covers in one row.
+pub fn Footprint.columns_in(self, point: Waypoint, row: Int) -> Span {
+  across = max(0, (point.y - (2 * row + 1)).abs() - 1)
+  if across > @radius() { return Span { start: 0, end: 0 } }
+  span_around(point.x, @half_chord(across))
+}
+
+// Returns the cells that the disc covers at `point`, apart from any that it covered at `previous`.
+pub fn Footprint.new_cells(self, point: Waypoint, previous: Waypoint?) -> List<Cell> {
+  var cells = List<Cell>()
+  rows = span_around(point.y, @radius())
+  for row in rows.start..rows.end {
+    now = @columns_in(point, row)
+    before = if previous is some(earlier) {
+      @columns_in(earlier, row)
+    } else {
+      Span { start: 0, end: 0 }
+    }
+
+    push_cells(edit cells, row, now.start, min(now.end, before.start))
+    push_cells(edit cells, row, max(now.start, before.end), now.end)
+  }
+
+  cells
+}
+
+fn push_cells(edit cells: List<Cell>, row: Int, start: Int, end: Int) {
+  for column in start..end { cells.push(Cell { column: i32(column), row: i32(row) }) }
+}

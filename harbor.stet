@@ -1,13 +1,10 @@
-// A grid of harbor depths, assembled from overlapping surveys.
+// A grid of harbor depths, assembled from overlapping surveys, that finds the deepest passage to
+// each berth and the shoal that limits it.
 
-import ./grid { Grid, Positive }
-import ./survey as surveys
-
-pub type Cell = grid.Cell
-pub type Date = grid.Date
-pub type Sounding = grid.Sounding
-pub type Reading = surveys.Reading
-pub type Survey = surveys.Survey
+import ./footprint { Footprint }
+import ./grid { Cell, Date, Grid, Positive, Sounding }
+import ./passage { Answer }
+import ./survey as surveys { Survey }
 
 // Why a chart wasn't made.
 pub type ChartError = no_cells | invalid_cell_size
@@ -20,6 +17,23 @@ pub type SurveyError =
   | off_chart(Size)
   // The reading at this index has the depth INT32_MIN, which is reserved for unsurveyed water.
   | invalid_depth(Size)
+
+pub data Request {
+  // The cell in whose center the vessel starts.
+  entrance: Cell,
+  // The width of water that the vessel needs, including its margin on both sides.
+  width_cm: i32,
+  // A survey from before this day is old.
+  old_before: Date,
+}
+
+// Why a request wasn't answered.
+pub type RequestError =
+  | invalid_width
+  | invalid_date
+  | entrance_off_chart
+  // The berth at this index is outside the grid.
+  | berth_off_chart(Size)
 
 // The surveys that are in force, and the depths that they give.
 pub type Chart { cell_cm: Positive, surveys: List<Survey>, depths: Grid }
@@ -89,6 +103,20 @@ export fn Chart.withdraw(edit self, survey_id: Int) -> Bool {
 // Returns a cell's depth and the survey that governs it, or none if the cell is unsurveyed or off
 // the chart.
 export fn Chart.sounding(self, cell: Cell) -> Sounding? { @depths.at(cell) }
+
+// Returns an answer for each berth, in order. One call for all of them is faster than one for each.
+export fn Chart.passages(self, request: Request, berths: [Cell]) -> List<Answer>
+    fails RequestError {
+  if request.width_cm < 1 { fail :invalid_width }
+  if not request.old_before.is_valid() { fail :invalid_date }
+  if not @depths.has(request.entrance) { fail :entrance_off_chart }
+  if berths.find_where(berth => not @depths.has(berth)) is some(index) {
+    fail :berth_off_chart(index)
+  }
+
+  vessel = Footprint(request.width_cm, @cell_cm)
+  passage.find_all(@depths, vessel, request.entrance, berths, request.old_before)
+}
 
 pub spec fn Chart.has_shape_of(self, other: Chart) -> Bool {
   @cell_cm == other.cell_cm

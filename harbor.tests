@@ -1,3 +1,5 @@
+import ./survey { Reading }
+
 const here = Cell { column: 1, row: 0 }
 const there = Cell { column: 2, row: 1 }
 

@@ -1,0 +1,119 @@
+// Passages through small harbors that are drawn by hand.
+
+import ../grid { Cell, Date }
+import ../harbor { Chart, Request }
+import ../passage { Answer, Passage }
+import ../survey { Reading, Survey }
+
+fn new_year(year: u16) -> Date { Date { year, month: 1, day: 1 } }
+
+fn at(column: i32, row: i32) -> Cell { Cell { column, row } }
+
+// A digit is a depth in meters, and anything else wasn't measured.
+fn drawn(id: Int, year: u16, picture: [Str]) -> Survey {
+  var readings = List<Reading>()
+  for row, line in picture {
+    for column, mark in line.bytes {
+      meters = mark.to_digit(10) else continue
+      readings.push(Reading { cell: at(i32(column), i32(row)), depth_cm: 100 * i32(meters) })
+    }
+  }
+
+  Survey { id, date: new_year(year), readings }
+}
+
+// The cells are 1 m on a side.
+fn chart_of(picture: [Str]) -> Chart {
+  var chart = Chart.new(i32(picture[0].size), i32(picture.size), 100)
+  chart.add(drawn(1, 2025, picture))
+  chart
+}
+
+fn request_from(entrance: Cell, width_cm: i32) -> Request {
+  Request { entrance, width_cm, old_before: new_year(2025) }
+}
+
+fn ask(chart: Chart, entrance: Cell, berth: Cell, width_cm: i32) -> Answer {
+  chart.passages(request_from(entrance, width_cm), [berth])[0]
+}
+
+fn find(chart: Chart, entrance: Cell, berth: Cell, width_cm: i32) -> Passage {
+  :found(found) = ask(chart, entrance, berth, width_cm) else panic("there's no passage")
+  found
+}
+
+test "a narrow vessel takes the deep cut, and a wide one has to cross the bar" {
+  chart = chart_of([
+    "9997999",
+    "9996999",
+    "9997999",
+    "999.999",
+    "9998999",
+  ])
+  narrow = find(chart, at(1, 1), at(5, 1), 100)
+  expect narrow.depth_cm == 800 and narrow.limiting_cell == at(3, 4)
+  wide = find(chart, at(1, 1), at(5, 1), 101)
+  expect wide.depth_cm == 600 and wide.limiting_cell == at(3, 1)
+}
+
+test "a vessel fits a channel of exactly its width" {
+  chart = chart_of([
+    "9999..9999",
+    "9999999999",
+    "9999999999",
+    "9999..9999",
+  ])
+  expect find(chart, at(1, 1), at(8, 2), 200).depth_cm == 900
+  expect ask(chart, at(1, 1), at(8, 2), 201) is :unreachable
+}
+
+test "no vessel slips between cells that meet at a corner" {
+  expect ask(chart_of(["9.", ".9"]), at(0, 0), at(1, 1), 1) is :unreachable
+  expect find(chart_of(["92", "39"]), at(0, 0), at(1, 1), 1).depth_cm == 300
+}
+
+test "each berth gets its own answer" {
+  chart = chart_of(["975.9"])
+  berths = [at(2, 0), at(3, 0), at(4, 0), at(0, 0)]
+  answers = chart.passages(request_from(at(0, 0), 100), berths)
+  expect answers is [:found(far), :berth_blocked, :unreachable, :found(near)]
+    and far.depth_cm == 500
+    and near.depth_cm == 900
+    and near.route.size == 1
+  expect ask(chart, at(0, 0), at(1, 0), 101) is :entrance_blocked
+  expect ask(chart, at(3, 0), at(3, 0), 100) is :entrance_blocked
+  expect chart.passages(request_from(at(0, 0), 100), []).is_empty()
+}
+
+test "the limiting cell is on the bar, and not on a shoal that could be avoided" {
+  chart = chart_of(["9595959", "9995999"])
+  expect find(chart, at(0, 0), at(6, 0), 100).limiting_cell == at(3, 0)
+}
+
+test "old surveys count only where they govern a cell in the clearance width" {
+  var chart = chart_of(["99.99", "99999", "9.9.9", "....."])
+  chart.add(drawn(2, 2024, ["..9"]))
+  chart.add(drawn(3, 2019, ["", "", ".9.9"]))
+  chart.add(drawn(4, 2010, ["99999", "99999", "99999", "99999"]))
+  expect find(chart, at(1, 1), at(3, 1), 100).old_surveys.is_empty()
+  expect find(chart, at(1, 1), at(3, 1), 300).old_surveys.map(survey => survey.id) == [3, 2]
+}
+
+test "withdrawing a dredging survey brings the old passage back" {
+  var chart = chart_of(["949", "959"])
+  before = find(chart, at(0, 0), at(2, 0), 100)
+  chart.add(drawn(2, 2026, [".8."]))
+  expect find(chart, at(0, 0), at(2, 0), 100).depth_cm == 800
+  expect chart.withdraw(2)
+  expect find(chart, at(0, 0), at(2, 0), 100) == before
+}
+
+test "a bad request is refused" {
+  chart = chart_of(["99"])
+  good = request_from(at(0, 0), 100)
+  expect chart.passages(request_from(at(0, 0), each(0, -1)), []) fails :invalid_width
+  expect chart.passages(request_from(at(-1, 0), 100), []) fails :entrance_off_chart
+  expect chart.passages(good, [at(1, 0), at(2, 0)]) fails :berth_off_chart(1)
+  undated = Request { ..good, old_before: Date { year: 0, month: 0, day: 0 } }
+  expect chart.passages(undated, []) fails :invalid_date
+}
