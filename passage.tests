@@ -1,0 +1,121 @@
+import random
+import ./model
+
+const old_before = Date { year: 2022, month: 1, day: 1 }
+
+data Trip { depths: Grid, width_cm: Int, entrance: Cell, berth: Cell }
+
+fn random_trip(seed: Int) -> Trip {
+  var rng = random.new(u64(seed))
+  depths = model.random_grid(edit rng)
+  width_cm = model.random_width(edit rng)
+  entrance = random_end(edit rng, depths, width_cm)
+  berth = random_end(edit rng, depths, width_cm)
+  Trip { depths, width_cm, entrance, berth }
+}
+
+// Usually picks a cell where the vessel fits, or few trips would get as far as a search.
+fn random_end(edit rng: random.Rng, depths: Grid, width_cm: Int) -> Cell {
+  cells = model.cells_around(depths).filter(cell => depths.has(cell))
+  roomy = cells.filter(cell => {
+    under = model.cells_under(depths, width_cm, F64(2 * cell.column + 1), F64(2 * cell.row + 1))
+    model.shallowest(depths, under) is not none
+  })
+
+  choices = if roomy.is_empty() or rng.below(10) == 0 { cells } else { roomy }
+  choices[rng.below(choices.size)]
+}
+
+fn Trip.answer(self) -> Answer {
+  find_all(@depths, Footprint(@width_cm, model.cell_cm), @entrance, [@berth], old_before)[0]
+}
+
+// The cells under the vessel all along a move, where the library only looks at its ends.
+fn Trip.swept(self, from: Waypoint, to: Waypoint) -> List<Cell> {
+  [0.0, 0.25, 0.5, 0.75, 1.0].flat_map(part => {
+    x = F64(from.x) + part * F64(to.x - from.x)
+    y = F64(from.y) + part * F64(to.y - from.y)
+    model.cells_under(@depths, @width_cm, x, y)
+  })
+}
+
+const steps = [(2, 0), (-2, 0), (0, 2), (0, -2), (1, 1), (1, -1), (-1, 1), (-1, -1)]
+
+fn Trip.fits_at(self, cell: Cell) -> Bool {
+  model.shallowest(@depths, @swept(center_of(cell), center_of(cell))) is not none
+}
+
+fn Trip.has_route(self, depth: Int) -> Bool {
+  start = center_of(@entrance)
+  var seen = Set<Waypoint>(), moves: List<(Waypoint, Waypoint)> = [(start, start)]
+  while moves.pop() is some((from, to)) {
+    if seen.has(to) { continue }
+    least = model.shallowest(@depths, @swept(from, to)) else continue
+    if least < depth { continue }
+    seen.add(to)
+    for (x, y) in steps { moves.push((to, Waypoint { x: to.x + x, y: to.y + y })) }
+  }
+
+  seen.has(center_of(@berth))
+}
+
+fn Trip.expect_right(self, found: Passage) {
+  route = found.route
+  expect route.first() == center_of(@entrance) and route.last() == center_of(@berth)
+  var under = @swept(route[0], route[0])
+  for i in 1..route.size {
+    expect steps.has((route[i].x - route[i - 1].x, route[i].y - route[i - 1].y))
+    under.append(@swept(route[i - 1], route[i]))
+  }
+
+  expect model.shallowest(@depths, under) == found.depth_cm
+  expect not @has_route(found.depth_cm + 1)
+  expect under.has(found.limiting_cell)
+  expect @depths.at(found.limiting_cell)?.depth_cm == found.depth_cm
+
+  relied_on = [2020, 2021].filter(id => under.any(cell => @depths.at(cell)?.survey_id == id))
+  expect found.old_surveys.map(survey => survey.id) == relied_on
+  expect found.old_surveys.all(survey => survey.date.year == survey.id)
+}
+
+test "answers in random harbors agree with the model" {
+  set_time_limit(120s)
+  var kinds = Set<Text>()
+  for seed in 0..1500 {
+    trip = random_trip(seed)
+    match trip.answer() {
+      :found(found) => {
+        trip.expect_right(found)
+        kinds.add("found")
+      }
+      :entrance_blocked => {
+        expect not trip.fits_at(trip.entrance)
+        kinds.add("entrance_blocked")
+      }
+      :berth_blocked => {
+        expect trip.fits_at(trip.entrance) and not trip.fits_at(trip.berth)
+        kinds.add("berth_blocked")
+      }
+      :unreachable => {
+        expect trip.fits_at(trip.entrance) and trip.fits_at(trip.berth)
+        expect not trip.has_route(Int.min_value())
+        kinds.add("unreachable")
+      }
+    }
+  }
+
+  expect kinds.size == 4
+}
+
+fn Trip.depth(self) -> i32 {
+  if @answer() is :found(found) { found.depth_cm } else { impassable }
+}
+
+test "a wider vessel never gets more water, and the way out is as deep as the way in" (
+  seed: u32,
+  extra_cm: u8,
+) {
+  trip = random_trip(seed)
+  expect Trip { ..trip, width_cm: trip.width_cm + extra_cm }.depth() <= trip.depth()
+  expect Trip { ..trip, entrance: trip.berth, berth: trip.entrance }.depth() == trip.depth()
+}
