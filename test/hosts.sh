@@ -11,3 +11,6 @@ compile() {
 
 compile test_api
 dist/test_api
+
+compile test_large
+dist/test_large
