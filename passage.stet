@@ -45,7 +45,7 @@ pub fn find_all(
 
   deepest = search.deepest_from(least, start)
   approach = Approach { depths, vessel, start, least, deepest }
-  berths.map(berth => approach.answer(center_of(berth), old_before))
+  approach.answers(berths.map(center_of), old_before)
 }
 
 // The work that all of a request's berths share.
@@ -59,16 +59,35 @@ type Approach {
   deepest: Field<i32>,
 }
 
-fn Approach.answer(self, goal: Waypoint, old_before: Date) -> Answer {
-  if @least.at(goal) == impassable { return :berth_blocked }
-  depth_cm = @deepest.at(goal)
-  if depth_cm == impassable { return :unreachable }
+fn Approach.answers(self, goals: [Waypoint], old_before: Date) -> List<Answer> {
+  var answers = goals.map(goal => if @least.at(goal) == impassable {
+    Answer.berth_blocked
+  } else {
+    Answer.unreachable
+  })
 
-  route = search.shortest_route(@least, @start, goal, depth_cm)
-    else panic("the first search reached the berth at this depth")
+  for first, goal in goals {
+    depth_cm = @deepest.at(goal)
+    if depth_cm == impassable or answers[first] is :found(_) { continue }
+
+    // Berths behind the same shoal have the same depth, so they share the search for a short route.
+    alike = goals.filter(other => @deepest.at(other) == depth_cm)
+    distances = search.distances_from(@least, @start, depth_cm, alike)
+    for index in first..goals.size {
+      if @deepest.at(goals[index]) != depth_cm { continue }
+      answers[index] = :found(@passage_to(goals[index], distances, old_before))
+    }
+  }
+
+  answers
+}
+
+fn Approach.passage_to(self, goal: Waypoint, distances: Field<Int>, old_before: Date) -> Passage {
+  depth_cm = @deepest.at(goal)
+  route = search.trace_route(distances, @start, goal)
   limiting_cell = @limiting_cell(route, depth_cm)
   old_surveys = old_surveys_under(@depths, @vessel, route, old_before)
-  :found(Passage { depth_cm, limiting_cell, route, old_surveys })
+  Passage { depth_cm, limiting_cell, route, old_surveys }
 }
 
 // The route may cut across a shoal that it could have gone around, if an equally shallow one bars

@@ -119,3 +119,11 @@ test "a wider vessel never gets more water, and the way out is as deep as the wa
   expect Trip { ..trip, width_cm: trip.width_cm + extra_cm }.depth() <= trip.depth()
   expect Trip { ..trip, entrance: trip.berth, berth: trip.entrance }.depth() == trip.depth()
 }
+
+test "a berth gets the same answer alone as with others" (seed: u32) {
+  trip = random_trip(seed)
+  berths = model.cells_around(trip.depths).filter(cell => trip.depths.has(cell)) + [trip.berth]
+  vessel = Footprint(trip.width_cm, model.cell_cm)
+  together = find_all(trip.depths, vessel, trip.entrance, berths, old_before)
+  expect together == berths.map(berth => Trip { ..trip, berth }.answer())
+}

@@ -37,23 +37,15 @@ pub fn deepest_from(least: Field<i32>, start: Waypoint) -> Field<i32> {
   deepest
 }
 
-// Returns the shortest route that's at least `depth` deep, or none if there isn't one.
-pub fn shortest_route(
-  least: Field<i32>,
-  start: Waypoint,
-  goal: Waypoint,
-  depth: i32,
-) -> List<Waypoint>? {
-  require least.outside < depth
+// Returns a shortest route to `goal`, by following the result of `distances_from` back to the
+// start. Many routes are equally short, so this holds its course for as long as it can.
+pub fn trace_route(distances: Field<Int>, start: Waypoint, goal: Waypoint) -> List<Waypoint> {
+  require distances.at(goal) != unreached
 
-  if least.at(goal) < depth { return none }
-  distances = try distances_to(least, goal, start, depth)
-
-  // Many routes are equally short, so this holds its course for as long as it can.
-  var route: List<Waypoint> = [start], point = start, course = Move.right
-  while point != goal {
-    if not leads_on(distances, point, course) {
-      course = Move.all.first_where(move => leads_on(distances, point, move))
+  var route: List<Waypoint> = [goal], point = goal, course = Move.left
+  while point != start {
+    if not leads_back(distances, point, course) {
+      course = Move.all.first_where(move => leads_back(distances, point, move))
         else panic("each distance came from a neighbor")
     }
 
@@ -61,10 +53,10 @@ pub fn shortest_route(
     route.push(point)
   }
 
-  route
+  route.reversed()
 }
 
-fn leads_on(distances: Field<Int>, point: Waypoint, move: Move) -> Bool {
+fn leads_back(distances: Field<Int>, point: Waypoint, move: Move) -> Bool {
   distances.at(point.after(move)) == distances.at(point) - move.length
 }
 
@@ -72,15 +64,23 @@ const unreached = Int.max_value()
 
 data Visit { point: Waypoint, distance: Int }
 
-// Dijkstra's algorithm, working outward from `goal` until it comes to `start`. There are only two
-// lengths of move, so a queue for each stays sorted, and no heap is needed.
-fn distances_to(least: Field<i32>, goal: Waypoint, start: Waypoint, depth: i32) -> Field<Int>? {
+// Returns how far each waypoint is from `start`, by routes that are at least `depth` deep. It stops
+// once it has reached all the goals. This is Dijkstra's algorithm, but with only two lengths of
+// move, a queue for each stays sorted, and no heap is needed.
+pub fn distances_from(
+  least: Field<i32>,
+  start: Waypoint,
+  depth: i32,
+  take goals: List<Waypoint>,
+) -> Field<Int> {
+  require least.outside < depth <= least.at(start)
+
   var distances = lattice.filled_like(least, unreached)
   var straight = Deque<Visit>(), diagonal = Deque<Visit>()
-  distances.set(goal, 0)
-  straight.push_back(Visit { point: goal, distance: 0 })
-  while pop_nearest(edit straight, edit diagonal) is some(from) {
-    if from.point == start { return distances }
+  distances.set(start, 0)
+  straight.push_back(Visit { point: start, distance: 0 })
+  while goals.last() is some(goal) and pop_nearest(edit straight, edit diagonal) is some(from) {
+    if distances.at(goal) <= from.distance { goals.pop() }
     if from.distance > distances.at(from.point) { continue }
 
     for move in Move.all {
@@ -96,7 +96,7 @@ fn distances_to(least: Field<i32>, goal: Waypoint, start: Waypoint, depth: i32) 
     }
   }
 
-  none
+  distances
 }
 
 fn pop_nearest(edit a: Deque<Visit>, edit b: Deque<Visit>) -> Visit? {

@@ -17,6 +17,17 @@ fn length_between(a: Waypoint, b: Waypoint) -> Int? {
   }
 }
 
+fn shortest_route(
+  least: Field<i32>,
+  start: Waypoint,
+  goal: Waypoint,
+  depth: i32,
+) -> List<Waypoint>? {
+  if least.at(start) < depth { return none }
+  distances = distances_from(least, start, depth, [goal])
+  if distances.at(goal) == unreached { none } else { trace_route(distances, start, goal) }
+}
+
 // Shortens routes until none gets any shorter.
 fn plain_length(least: Field<i32>, start: Waypoint, goal: Waypoint, depth: i32) -> Int? {
   open = all_points().filter(point => least.at(point) >= depth)
@@ -76,5 +87,5 @@ fn length_of(route: [Waypoint]) -> Int {
 test "a route over open water turns once" {
   least = Field { lines: List.filled(20, List.filled(20, i32(900))), outside: impassable }
   route = shortest_route(least, Waypoint { x: 1, y: 1 }, Waypoint { x: 8, y: 4 }, 900) else []
-  expect route.map(point => (point.x, point.y)) == [(1, 1), (3, 1), (5, 1), (6, 2), (7, 3), (8, 4)]
+  expect route.map(point => (point.x, point.y)) == [(1, 1), (2, 2), (3, 3), (4, 4), (6, 4), (8, 4)]
 }
