@@ -14,3 +14,27 @@ dist/test_api
 
 compile test_large
 dist/test_large
+
+compile planner
+dist/planner < demo/plan.txt > dist/plan.out
+diff demo/expected.txt dist/plan.out
+
+# Runs some commands on the demo's grid, and expects the planner to stop with this message.
+refuses() {
+  status=0
+  printf 'chart 32 11 2000\n%b\n' "$1" | dist/planner 2> dist/plan.err || status=$?
+  test "$status" = 1
+  echo "$2" | diff - dist/plan.err
+}
+
+sand=demo/2026-sand.txt
+printf '0 0 900\n32 0 900\n' > dist/outside.txt
+refuses "add 1 2026-03-02 $sand\nadd 1 2026-03-03 $sand" "input:3: that id is in use"
+refuses "add 1 2026-02-30 $sand" "input:2: there's no such date"
+refuses "add 1 02/03/2026 $sand" "input:2: bad date: 02/03/2026"
+refuses "add 1 2026-03-02 dist/outside.txt" "input:2: reading 2 is off the chart"
+refuses "add 1 2026-03-02 demo/plan.txt" "demo/plan.txt:2: expected COLUMN ROW DEPTH_CM"
+refuses "withdraw 1" "input:2: there's no such survey"
+refuses "plan 0 0 0 2025-01-01" "input:2: the width has to be at least 1 cm"
+refuses "plan 0 0 4294967297 2025-01-01" "input:2: bad number: 4294967297"
+refuses "berth Far 0 11\nplan 0 0 100 2025-01-01" "input:3: Far is off the chart"

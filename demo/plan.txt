@@ -1,0 +1,17 @@
+# A made-up harbor with two channels, in cells of 20 m.
+chart 32 11 2000
+berth Phosphates 23 3
+berth Fishing 27 8
+
+# Sand shoals the north channel, so the deepest way in is by the south.
+add 1 2019-05-14 demo/2019-harbor.txt
+add 2 2026-03-02 demo/2026-sand.txt
+plan 2 5 5000 2025-01-01
+
+# The north channel is dredged.
+add 3 2026-11-20 demo/2026-dredged.txt
+plan 2 5 5000 2025-01-01
+
+# That survey turns out to be faulty. A narrower vessel can also reach the fishing basin.
+withdraw 3
+plan 2 5 1500 2025-01-01

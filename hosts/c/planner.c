@@ -1,0 +1,236 @@
+// A small planning program. It reads these commands from standard input, one to a line:
+//
+//   chart COLUMNS ROWS CELL_CM      comes first
+//   add ID YYYY-MM-DD FILE          FILE has a line "COLUMN ROW DEPTH_CM" for each reading
+//   withdraw ID
+//   berth NAME COLUMN ROW
+//   plan COLUMN ROW WIDTH_CM DATE   from that entrance; a survey from before DATE is old
+//
+// A line that begins with # is a comment. The first mistake ends the program.
+#include <errno.h>
+#include <inttypes.h>
+#include <stdarg.h>
+#include <stdio.h>
+#include <stdlib.h>
+#include <string.h>
+#include "harbor.h"
+
+enum { MAX_WORDS = 5 };
+
+typedef struct {
+  FILE *file;
+  const char *name;
+  long line_number;
+  char *line;
+  size_t capacity;
+  char *words[MAX_WORDS];
+  int word_count;
+} Input;
+
+typedef struct {
+  harbor_Chart chart;
+  int32_t columns, rows;
+  harbor_Cell *berths;
+  char **berth_names;
+  size_t berth_count;
+} Plan;
+
+__attribute__((noreturn, format(printf, 2, 3)))
+static void refuse(const Input *input, const char *format, ...) {
+  va_list arguments;
+  va_start(arguments, format);
+  fprintf(stderr, "%s:%ld: ", input->name, input->line_number);
+  vfprintf(stderr, format, arguments);
+  va_end(arguments);
+  fputc('\n', stderr);
+  exit(1);
+}
+
+static void *allocated(void *block) {
+  if (block) return block;
+  fputs("out of memory\n", stderr);
+  exit(1);
+}
+
+// Splits the next line that has any words. Returns false at the end of the file.
+static bool next_line(Input *input) {
+  while (getline(&input->line, &input->capacity, input->file) >= 0) {
+    input->line_number++;
+    if (input->line[0] == '#') continue;
+    input->word_count = 0;
+    for (char *word = strtok(input->line, " \t\r\n"); word; word = strtok(NULL, " \t\r\n")) {
+      if (input->word_count == MAX_WORDS) refuse(input, "too many words");
+      input->words[input->word_count++] = word;
+    }
+    if (input->word_count > 0) return true;
+  }
+  if (!feof(input->file)) refuse(input, "%s", strerror(errno));
+  free(input->line);
+  return false;
+}
+
+static int32_t number_at(const Input *input, int index) {
+  char *end;
+  long long value = strtoll(input->words[index], &end, 10);
+  if (*end || value < INT32_MIN || value > INT32_MAX) refuse(input, "bad number: %s", input->words[index]);
+  return (int32_t)value;
+}
+
+static harbor_Cell cell_at(const Input *input, int index) {
+  return (harbor_Cell){.column = number_at(input, index), .row = number_at(input, index + 1)};
+}
+
+static harbor_Date date_at(const Input *input, int index) {
+  const char *word = input->words[index];
+  char year[5], month[3], day[3], extra;
+  if (strlen(word) != 10 || sscanf(word, "%4[0-9]-%2[0-9]-%2[0-9]%c", year, month, day, &extra) != 3) {
+    refuse(input, "bad date: %s", word);
+  }
+  return (harbor_Date){.year = atoi(year), .month = atoi(month), .day = atoi(day)};
+}
+
+static harbor_ReadingList read_readings(const Input *command, const char *path) {
+  Input input = {.file = fopen(path, "r"), .name = path};
+  if (!input.file) refuse(command, "%s: %s", path, strerror(errno));
+
+  // The list's own capacity stays 0, which tells the library that the memory is ours.
+  harbor_ReadingList readings = {0};
+  size_t room = 0;
+  while (next_line(&input)) {
+    if (input.word_count != 3) refuse(&input, "expected COLUMN ROW DEPTH_CM");
+    if (readings.size == room) {
+      room = 2 * room + 64;
+      readings.data = allocated(realloc(readings.data, room * sizeof *readings.data));
+    }
+    readings.data[readings.size++] =
+        (harbor_Reading){.cell = cell_at(&input, 0), .depth_cm = number_at(&input, 2)};
+  }
+  fclose(input.file);
+  return readings;
+}
+
+static void add_survey(Plan *plan, const Input *input) {
+  harbor_Survey survey = {.id = number_at(input, 1), .date = date_at(input, 2)};
+  survey.readings = read_readings(input, input->words[3]);
+  harbor_NothingOrSurveyError added = harbor_Chart_add(&plan->chart, &survey);
+  free(survey.readings.data);
+  if (added.kind == harbor_NothingOrSurveyError_ok) return;
+
+  switch (added.failed.kind) {
+    case harbor_SurveyError_duplicate_id: refuse(input, "that id is in use");
+    case harbor_SurveyError_invalid_date: refuse(input, "there's no such date");
+    case harbor_SurveyError_off_chart:
+      refuse(input, "reading %" PRId64 " is off the chart", added.failed.off_chart + 1);
+    case harbor_SurveyError_invalid_depth:
+      refuse(input, "reading %" PRId64 " has no real depth", added.failed.invalid_depth + 1);
+  }
+}
+
+static void add_berth(Plan *plan, const Input *input) {
+  size_t index = plan->berth_count++;
+  plan->berths = allocated(realloc(plan->berths, plan->berth_count * sizeof(harbor_Cell)));
+  plan->berth_names = allocated(realloc(plan->berth_names, plan->berth_count * sizeof(char *)));
+  plan->berths[index] = cell_at(input, 2);
+  plan->berth_names[index] = allocated(strdup(input->words[1]));
+}
+
+// Marks the route with o, its limiting cell with X, shallower water with : and unsurveyed cells with #.
+static void draw_map(const Plan *plan, const harbor_Passage *passage) {
+  char *line = allocated(calloc((size_t)plan->columns + 1, 1));
+  for (int32_t row = 0; row < plan->rows; row++) {
+    for (int32_t column = 0; column < plan->columns; column++) {
+      harbor_Cell cell = {.column = column, .row = row};
+      harbor_SoundingOrNone shown = harbor_Chart_sounding(&plan->chart, &cell);
+      line[column] = !shown.is_some ? '#' : shown.value.depth_cm < passage->depth_cm ? ':' : '.';
+    }
+    for (size_t i = 0; i < passage->route.size; i++) {
+      harbor_Waypoint point = passage->route.data[i];
+      if (point.y / 2 == row) line[point.x / 2] = 'o';
+    }
+    if (passage->limiting_cell.row == row) line[passage->limiting_cell.column] = 'X';
+    printf("  %s\n", line);
+  }
+  free(line);
+}
+
+static void print_survey(int64_t id, harbor_Date date) {
+  printf("survey %" PRId64 " of %04d-%02d-%02d\n", id, date.year, date.month, date.day);
+}
+
+static void print_passage(const Plan *plan, const harbor_Passage *passage) {
+  harbor_Cell limit = passage->limiting_cell;
+  harbor_Sounding shoal = harbor_Chart_sounding(&plan->chart, &limit).value;
+  printf("%d cm, limited at (%d, %d) by ", passage->depth_cm, limit.column, limit.row);
+  print_survey(shoal.survey_id, shoal.date);
+  for (size_t i = 0; i < passage->old_surveys.size; i++) {
+    printf("  relies on old ");
+    print_survey(passage->old_surveys.data[i].id, passage->old_surveys.data[i].date);
+  }
+  draw_map(plan, passage);
+}
+
+static void plan_passages(const Plan *plan, const Input *input) {
+  harbor_Request request = {
+    .entrance = cell_at(input, 1),
+    .width_cm = number_at(input, 3),
+    .old_before = date_at(input, 4),
+  };
+  harbor_CellSlice berths = {plan->berths, plan->berth_count};
+  harbor_AnswerListOrRequestError answers = harbor_Chart_passages(&plan->chart, &request, berths);
+  if (answers.kind == harbor_AnswerListOrRequestError_failed) {
+    switch (answers.failed.kind) {
+      case harbor_RequestError_invalid_width: refuse(input, "the width has to be at least 1 cm");
+      case harbor_RequestError_invalid_date: refuse(input, "there's no such date");
+      case harbor_RequestError_entrance_off_chart: refuse(input, "the entrance is off the chart");
+      case harbor_RequestError_berth_off_chart:
+        refuse(input, "%s is off the chart", plan->berth_names[answers.failed.berth_off_chart]);
+    }
+  }
+
+  for (size_t i = 0; i < answers.ok.size; i++) {
+    printf("%s, width %d cm: ", plan->berth_names[i], request.width_cm);
+    switch (answers.ok.data[i].kind) {
+      case harbor_Answer_found: print_passage(plan, &answers.ok.data[i].found); break;
+      case harbor_Answer_entrance_blocked: puts("too little surveyed water at the entrance"); break;
+      case harbor_Answer_berth_blocked: puts("too little surveyed water at the berth"); break;
+      case harbor_Answer_unreachable: puts("no surveyed passage is wide enough"); break;
+    }
+  }
+  harbor_drop_AnswerList(&answers.ok);
+}
+
+static bool is_command(const Input *input, const char *name, int argument_count) {
+  return strcmp(input->words[0], name) == 0 && input->word_count == argument_count + 1;
+}
+
+static Plan start_plan(Input *input) {
+  if (!next_line(input) || !is_command(input, "chart", 3)) refuse(input, "expected chart COLUMNS ROWS CELL_CM");
+  int32_t columns = number_at(input, 1), rows = number_at(input, 2);
+  harbor_ChartOrChartError made = harbor_Chart_new(columns, rows, number_at(input, 3));
+  if (made.kind == harbor_ChartOrChartError_failed) refuse(input, "each size has to be at least 1");
+  return (Plan){.chart = made.ok, .columns = columns, .rows = rows};
+}
+
+int main(void) {
+  Input input = {.file = stdin, .name = "input"};
+  Plan plan = start_plan(&input);
+  while (next_line(&input)) {
+    if (is_command(&input, "add", 3)) {
+      add_survey(&plan, &input);
+    } else if (is_command(&input, "withdraw", 1)) {
+      if (!harbor_Chart_withdraw(&plan.chart, number_at(&input, 1))) refuse(&input, "there's no such survey");
+    } else if (is_command(&input, "berth", 3)) {
+      add_berth(&plan, &input);
+    } else if (is_command(&input, "plan", 4)) {
+      plan_passages(&plan, &input);
+    } else {
+      refuse(&input, "unknown command, or the wrong number of words");
+    }
+  }
+
+  for (size_t i = 0; i < plan.berth_count; i++) free(plan.berth_names[i]);
+  free(plan.berth_names);
+  free(plan.berths);
+  harbor_drop_Chart(&plan.chart);
+  if (fflush(stdout) != 0 || ferror(stdout)) refuse(&input, "couldn't write the output");
+}
