@@ -29,8 +29,19 @@ pub fn Waypoint.after(self, move: Move) -> Waypoint {
   Waypoint { x: @x + move.across, y: @y + move.along }
 }
 
+pub spec fn are_neighbors(a: Waypoint, b: Waypoint) -> Bool {
+  (a.x - b.x).abs() + (a.y - b.y).abs() == 2
+}
+
+pub spec fn is_route(route: [Waypoint], start: Waypoint, goal: Waypoint) -> Bool {
+  route.size > 0
+    and route[0] == start
+    and route[route.size - 1] == goal
+    and every i in 1..route.size { are_neighbors(route[i - 1], route[i]) }
+}
+
 // A value for every waypoint. Those beyond the lines all have the value `outside`.
-pub data Field<T: Plain> { lines: List<List<T>>, outside: T }
+pub data Field<T: Plain + Equal> { lines: List<List<T>>, outside: T }
 
 pub fn Field.has(self, point: Waypoint) -> Bool {
   0 <= point.y < @lines.size and 0 <= point.x < 2 * @lines[point.y].size
@@ -43,10 +54,15 @@ pub fn Field.at(self, point: Waypoint) -> T {
 pub fn Field.set(edit self, point: Waypoint, value: T) {
   require @has(point)
 
+  claim @at(point) == value
+  claim every other: Waypoint { other == point or @at(other) == (old self).at(other) }
+
   @lines[point.y][point.x / 2] = value
 }
 
 // Returns a field of the same shape that has one value everywhere.
-pub fn filled_like<T: Plain>(other: Field<i32>, value: T) -> Field<T> {
+pub fn filled_like<T: Plain + Equal>(other: Field<i32>, value: T) -> Field<T> {
+  claim every point: Waypoint { result.at(point) == value }
+
   Field { lines: other.lines.map(line => List.filled(line.size, value)), outside: value }
 }

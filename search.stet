@@ -5,36 +5,122 @@
 // far is wasted if a shoal comes later.
 
 import ./grid { impassable }
-import ./lattice { Field, Move, Waypoint }
+import ./lattice { Field, Move, Waypoint, are_neighbors, is_route }
 
 data Reached { point: Waypoint, depth: i32 }
 
 fn is_deeper(a: Reached, b: Reached) -> Bool { a.depth > b.depth }
 
+// The waypoints whose neighbors are still to be looked at, deepest first. Most are as deep as the
+// one that they were reached from, and those skip the heap.
+type Frontier { level: List<Reached> = [], shallower: Heap<Reached> = Heap() }
+
+spec fn Frontier.has(self, item: Reached) -> Bool {
+  @level.has(item) or @shallower.items().has(item)
+}
+
+fn Frontier.push(edit self, item: Reached, current_depth: i32) {
+  claim @has(item) and every other: Reached {
+    if (old self).has(other) { @has(other) }
+  }
+
+  if item.depth == current_depth { @level.push(item) } else { @shallower.push(item, is_deeper) }
+}
+
+fn Frontier.pop(edit self) -> Reached? {
+  claim every item: Reached {
+    if (old self).has(item) { result is some(popped) and (item == popped or @has(item)) }
+  }
+
+  @level.pop() else @shallower.pop(is_deeper)
+}
+
 // Returns, for every waypoint, the depth of the deepest route to it from `start`.
 pub fn deepest_from(least: Field<i32>, start: Waypoint) -> Field<i32> {
   require least.outside == impassable, least.at(start) > impassable
 
-  var deepest = lattice.filled_like(least, impassable)
+  claim bounds_routes(result, least, start)
+
+  var deepest = lattice.filled_like(least, impassable), frontier = Frontier {}
   deepest.set(start, least.at(start))
-
-  // Deep water is explored first, so each waypoint is set only once. Most are as deep as the one
-  // that they were reached from, and those skip the heap.
-  var level: List<Reached> = [Reached { point: start, depth: least.at(start) }]
-  var shallower = Heap<Reached>()
-  while (level.pop() else shallower.pop(is_deeper)) is some(from) {
-    for move in Move.all {
-      point = from.point.after(move)
-      depth = min(from.depth, least.at(point))
-      if depth <= deepest.at(point) { continue }
-
-      deepest.set(point, depth)
-      reached = Reached { point, depth }
-      if depth == from.depth { level.push(reached) } else { shallower.push(reached, is_deeper) }
+  frontier.push(Reached { point: start, depth: least.at(start) }, least.at(start))
+  loop {
+    invariant deepest.at(start) >= least.at(start)
+    invariant every point: Waypoint {
+      item = Reached { point, depth: deepest.at(point) }
+      frontier.has(item) or has_spread(item, least, deepest)
     }
+
+    from = frontier.pop() else return deepest
+    spread(from, least, edit deepest, edit frontier)
+  }
+}
+
+fn spread(from: Reached, least: Field<i32>, edit deepest: Field<i32>, edit frontier: Frontier) {
+  claim has_spread(from, least, deepest)
+  claim only_deepens(old deepest, deepest, frontier)
+  claim every item: Reached {
+    if (old frontier).has(item) { frontier.has(item) }
   }
 
-  deepest
+  for done, move in Move.all {
+    invariant only_deepens(old deepest, deepest, frontier)
+    invariant every item: Reached {
+      if (old frontier).has(item) { frontier.has(item) }
+    }
+
+    invariant every to: Waypoint {
+      every i in 0..done {
+        if to.x == from.point.x + Move.all[i].across and to.y == from.point.y + Move.all[i].along {
+          deepest.at(to) >= min(from.depth, least.at(to))
+        }
+      }
+    }
+
+    point = from.point.after(move)
+    depth = min(from.depth, least.at(point))
+    if depth <= deepest.at(point) { continue }
+    deepest.set(point, depth)
+    frontier.push(Reached { point, depth }, from.depth)
+  }
+}
+
+// No neighbor would gain from being reached this way.
+spec fn has_spread(from: Reached, least: Field<i32>, deepest: Field<i32>) -> Bool {
+  every to: Waypoint {
+    if are_neighbors(from.point, to) { deepest.at(to) >= min(from.depth, least.at(to)) }
+  }
+}
+
+// Each waypoint that changed is deeper now, and is waiting to spread that.
+spec fn only_deepens(before: Field<i32>, after: Field<i32>, frontier: Frontier) -> Bool {
+  every point: Waypoint {
+    depth = after.at(point)
+    depth == before.at(point)
+      or (depth > before.at(point) and frontier.has(Reached { point, depth }))
+  }
+}
+
+// The search has nothing left to improve. See `no_route_is_deeper`.
+pub spec fn bounds_routes(deepest: Field<i32>, least: Field<i32>, start: Waypoint) -> Bool {
+  deepest.at(start) >= least.at(start) and every point: Waypoint {
+    has_spread(Reached { point, depth: deepest.at(point) }, least, deepest)
+  }
+}
+
+pub proof fn no_route_is_deeper(
+  deepest: Field<i32>,
+  least: Field<i32>,
+  route: [Waypoint],
+  start: Waypoint,
+  goal: Waypoint,
+) {
+  require bounds_routes(deepest, least, start), is_route(route, start, goal)
+  claim any point in route { least.at(point) <= deepest.at(goal) }
+
+  if route.size > 1 {
+    no_route_is_deeper(deepest, least, route[..route.size - 1], start, route[route.size - 2])
+  }
 }
 
 // Returns a shortest route to `goal`, by following the result of `distances_from` back to the
@@ -42,8 +128,13 @@ pub fn deepest_from(least: Field<i32>, start: Waypoint) -> Field<i32> {
 pub fn trace_route(distances: Field<Int>, start: Waypoint, goal: Waypoint) -> List<Waypoint> {
   require distances.at(goal) != unreached
 
+  claim is_route(result, start, goal) and every point in result { distances.at(point) != unreached }
+
   var route: List<Waypoint> = [goal], point = goal, course = Move.left
   while point != start {
+    invariant is_route(route, goal, point)
+      and every passed in route { distances.at(passed) != unreached }
+
     if not leads_back(distances, point, course) {
       course = Move.all.first_where(move => leads_back(distances, point, move))
         else panic("each distance came from a neighbor")
@@ -75,11 +166,15 @@ pub fn distances_from(
 ) -> Field<Int> {
   require least.outside < depth <= least.at(start)
 
+  claim keeps_to_depth(result, least, depth)
+
   var distances = lattice.filled_like(least, unreached)
   var straight = Deque<Visit>(), diagonal = Deque<Visit>()
   distances.set(start, 0)
   straight.push_back(Visit { point: start, distance: 0 })
   while goals.last() is some(goal) and pop_nearest(edit straight, edit diagonal) is some(from) {
+    invariant keeps_to_depth(distances, least, depth)
+
     if distances.at(goal) <= from.distance { goals.pop() }
     if from.distance > distances.at(from.point) { continue }
 
@@ -97,6 +192,10 @@ pub fn distances_from(
   }
 
   distances
+}
+
+pub spec fn keeps_to_depth(distances: Field<Int>, least: Field<i32>, depth: i32) -> Bool {
+  every point: Waypoint { distances.at(point) == unreached or least.at(point) >= depth }
 }
 
 fn pop_nearest(edit a: Deque<Visit>, edit b: Deque<Visit>) -> Visit? {
