@@ -12,8 +12,8 @@ pub fn Footprint.new(width_cm: Positive, cell_cm: Positive) -> Footprint {
   Footprint { radius_squared: (width_cm * width_cm - 1) / (cell_cm * cell_cm) }
 }
 
-pub spec fn Footprint.covers(self, point: Waypoint, cell: Cell) -> Bool {
-  @reaches(gap(point.x, cell.column), gap(point.y, cell.row))
+pub spec fn Footprint.covers(self, x: Int, y: Int, column: Int, row: Int) -> Bool {
+  @reaches(gap(x, column), gap(y, row))
 }
 
 pub spec fn Footprint.reaches(self, across: Int, along: Int) -> Bool {
@@ -25,11 +25,20 @@ pub spec fn gap(coordinate: Int, index: Int) -> Int {
   max(0, max(2 * index - coordinate, coordinate - 2 * index - 2))
 }
 
-pub fn Footprint.radius(self) -> Size { @radius_squared.isqrt() }
+pub fn Footprint.radius(self) -> Size {
+  claim result == @radius_squared.isqrt() and result <= 3_037_000_499
+  claim every distance: Size { @reaches(distance, 0) == (distance <= result) }
+  claim every distance: Size { @reaches(0, distance) == (distance <= result) }
+
+  @radius_squared.isqrt()
+}
 
 // How far the disc extends each way along a line that's `across` from its center.
 pub fn Footprint.half_chord(self, across: Size) -> Size {
   require across <= @radius()
+
+  claim result <= @radius()
+  claim every along: Size { @reaches(across, along) == (along <= result) }
 
   (@radius_squared - across * across).isqrt()
 }
@@ -39,6 +48,10 @@ pub data Span { start: Int, end: Int }
 
 // Returns the columns or rows that are at most `distance` from a coordinate.
 pub fn span_around(coordinate: Int, distance: Size) -> Span {
+  claim every index: Int {
+    (result.start <= index < result.end) == (gap(coordinate, index) <= distance)
+  }
+
   Span {
     start: (coordinate - distance - 1).floor_div(2),
     end: (coordinate + distance).floor_div(2) + 1,
@@ -73,4 +86,27 @@ pub fn Footprint.new_cells(self, point: Waypoint, previous: Waypoint?) -> List<C
 
 fn push_cells(edit cells: List<Cell>, row: Int, start: Int, end: Int) {
   for column in start..end { cells.push(Cell { column: i32(column), row: i32(row) }) }
+}
+
+// The disc lies inside a square, and touches each of its sides.
+pub proof fn covers_within_radius(vessel: Footprint, x: Int, y: Int, column: Int, row: Int) {
+  claim if vessel.covers(x, y, column, row) {
+    gap(x, column) <= vessel.radius() and gap(y, row) <= vessel.radius()
+  }
+
+  claim if gap(x, column) == 0 and gap(y, row) <= vessel.radius() {
+    vessel.covers(x, y, column, row)
+  }
+
+  claim if gap(y, row) == 0 and gap(x, column) <= vessel.radius() {
+    vessel.covers(x, y, column, row)
+  }
+}
+
+pub proof fn chords_grow_inward(vessel: Footprint, inner: Size, outer: Size) {
+  require inner <= outer <= vessel.radius()
+  claim vessel.half_chord(inner) >= vessel.half_chord(outer)
+
+  prove vessel.reaches(outer, vessel.half_chord(outer))
+  prove vessel.reaches(inner, vessel.half_chord(outer))
 }

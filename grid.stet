@@ -54,6 +54,14 @@ pub fn Grid.at(self, cell: Cell) -> Sounding? {
   if @has(cell) { @cells[cell.row][cell.column] } else { none }
 }
 
+pub spec fn Grid.sounding(self, column: Int, row: Int) -> Sounding? {
+  if 0 <= column < @columns and 0 <= row < @rows { @cells[row][column] } else { none }
+}
+
+pub spec fn Grid.depth(self, column: Int, row: Int) -> i32 {
+  if @sounding(column, row) is some(shown) { shown.depth_cm } else { impassable }
+}
+
 // Has `sounding` govern the cell, if it outranks what's there.
 pub fn Grid.offer(edit self, cell: Cell, sounding: Sounding) {
   require @has(cell)
