@@ -9,6 +9,10 @@ pub data Footprint { radius_squared: Int } where radius_squared >= 0
 
 pub fn Footprint.new(width_cm: Positive, cell_cm: Positive) -> Footprint {
   // A cell that the rim only touches is left out, so a vessel fits a channel of exactly its width.
+  claim every squared: Int {
+    (squared <= result.radius_squared) == (squared * cell_cm * cell_cm < width_cm * width_cm)
+  }
+
   Footprint { radius_squared: (width_cm * width_cm - 1) / (cell_cm * cell_cm) }
 }
 
@@ -60,6 +64,10 @@ pub fn span_around(coordinate: Int, distance: Size) -> Span {
 
 // Returns the columns that the disc covers in one row.
 pub fn Footprint.columns_in(self, point: Waypoint, row: Int) -> Span {
+  claim every column: Int {
+    (result.start <= column < result.end) == @covers(point.x, point.y, column, row)
+  }
+
   across = max(0, (point.y - (2 * row + 1)).abs() - 1)
   if across > @radius() { return Span { start: 0, end: 0 } }
   span_around(point.x, @half_chord(across))
@@ -67,9 +75,19 @@ pub fn Footprint.columns_in(self, point: Waypoint, row: Int) -> Span {
 
 // Returns the cells that the disc covers at `point`, apart from any that it covered at `previous`.
 pub fn Footprint.new_cells(self, point: Waypoint, previous: Waypoint?) -> List<Cell> {
+  claim every cell in result { @covers(point.x, point.y, cell.column, cell.row) }
+  claim every cell: Cell {
+    if @newly_covers(point, previous, cell) { result.has(cell) }
+  }
+
   var cells = List<Cell>()
   rows = span_around(point.y, @radius())
   for row in rows.start..rows.end {
+    invariant every cell in cells { @covers(point.x, point.y, cell.column, cell.row) }
+    invariant every cell: Cell {
+      if cell.row < row and @newly_covers(point, previous, cell) { cells.has(cell) }
+    }
+
     now = @columns_in(point, row)
     before = if previous is some(earlier) {
       @columns_in(earlier, row)
@@ -84,7 +102,16 @@ pub fn Footprint.new_cells(self, point: Waypoint, previous: Waypoint?) -> List<C
   cells
 }
 
+pub spec fn Footprint.newly_covers(self, point: Waypoint, previous: Waypoint?, cell: Cell) -> Bool {
+  @covers(point.x, point.y, cell.column, cell.row)
+    and not (previous is some(earlier) and @covers(earlier.x, earlier.y, cell.column, cell.row))
+}
+
 fn push_cells(edit cells: List<Cell>, row: Int, start: Int, end: Int) {
+  claim every cell: Cell {
+    cells.has(cell) == ((old cells).has(cell) or (cell.row == row and start <= cell.column < end))
+  }
+
   for column in start..end { cells.push(Cell { column: i32(column), row: i32(row) }) }
 }
 

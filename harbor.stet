@@ -3,7 +3,9 @@
 
 import ./footprint { Footprint }
 import ./grid { Cell, Date, Grid, Positive, Sounding }
+import ./lattice { center_of }
 import ./passage { Answer }
+import ./promises
 import ./survey as surveys { Survey }
 
 // Why a chart wasn't made.
@@ -107,6 +109,19 @@ export fn Chart.sounding(self, cell: Cell) -> Sounding? { @depths.at(cell) }
 // Returns an answer for each berth, in order. One call for all of them is faster than one for each.
 export fn Chart.passages(self, request: Request, berths: [Cell]) -> List<Answer>
     fails RequestError {
+  claim succeeds
+    == (request.width_cm > 0
+      and request.old_before.is_valid()
+      and @depths.has(request.entrance)
+      and berths.all(berth => @depths.has(berth)))
+  claim if succeeds {
+    disc = Footprint(request.width_cm, @cell_cm)
+    start = center_of(request.entrance)
+    result.size == berths.size and every i, answer in result {
+      promises.is_right(answer, @depths, disc, start, center_of(berths[i]), request.old_before)
+    }
+  }
+
   if request.width_cm < 1 { fail :invalid_width }
   if not request.old_before.is_valid() { fail :invalid_date }
   if not @depths.has(request.entrance) { fail :entrance_off_chart }

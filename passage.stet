@@ -2,8 +2,9 @@
 
 import ./clearance
 import ./footprint { Footprint }
-import ./grid { Cell, Date, Grid, impassable }
-import ./lattice { Field, Waypoint, center_of }
+import ./grid { Cell, Date, Depth, Grid, impassable }
+import ./lattice { Field, Waypoint, center_of, is_route }
+import ./promises
 import ./search
 
 // A survey from before the request's `old_before`.
@@ -39,6 +40,10 @@ pub fn find_all(
   berths: [Cell],
   old_before: Date,
 ) -> List<Answer> {
+  claim result.size == berths.size and every i, answer in result {
+    promises.is_right(answer, depths, vessel, center_of(entrance), center_of(berths[i]), old_before)
+  }
+
   least = clearance.least_depths(depths, vessel)
   start = center_of(entrance)
   if least.at(start) == impassable { return berths.map(_ => Answer.entrance_blocked) }
@@ -58,33 +63,87 @@ type Approach {
   // The depth of the deepest route from the start to each waypoint.
   deepest: Field<i32>,
 }
+  claim clearance.are_least_depths(@least, @depths, @vessel) and @least.at(@start) > impassable
+  claim search.bounds_routes(@deepest, @least, @start)
+
+spec fn Approach.is_right(self, answer: Answer, goal: Waypoint, old_before: Date) -> Bool {
+  promises.is_right(answer, @depths, @vessel, @start, goal, old_before)
+}
 
 fn Approach.answers(self, goals: [Waypoint], old_before: Date) -> List<Answer> {
-  var answers = goals.map(goal => if @least.at(goal) == impassable {
-    Answer.berth_blocked
-  } else {
-    Answer.unreachable
-  })
+  claim result.size == goals.size
+    and every i, answer in result { @is_right(answer, goals[i], old_before) }
 
+  var answers = List.filled(goals.size, Answer.unreachable)
   for first, goal in goals {
-    depth_cm = @deepest.at(goal)
-    if depth_cm == impassable or answers[first] is :found(_) { continue }
+    invariant answers.size == goals.size and every i, answer in answers {
+      if i < first or answer is :found(_) { @is_right(answer, goals[i], old_before) }
+    }
 
-    // Berths behind the same shoal have the same depth, so they share the search for a short route.
-    alike = goals.filter(other => @deepest.at(other) == depth_cm)
-    distances = search.distances_from(@least, @start, depth_cm, alike)
-    for index in first..goals.size {
-      if @deepest.at(goals[index]) != depth_cm { continue }
-      answers[index] = :found(@passage_to(goals[index], distances, old_before))
+    depth_cm = @deepest.at(goal)
+    if depth_cm == impassable {
+      answers[first] = @obstacle(goal)
+    } else if answers[first] is not :found(_) {
+      @answer_all_at(depth_cm, goals, old_before, edit answers)
     }
   }
 
   answers
 }
 
+fn Approach.obstacle(self, goal: Waypoint) -> Answer {
+  require @deepest.at(goal) == impassable
+
+  claim every old_before: Date { @is_right(result, goal, old_before) }
+
+  proof none_is_deeper(self, goal)
+  if @least.at(goal) == impassable { :berth_blocked } else { :unreachable }
+}
+
+// Berths behind the same shoal have the same depth, so they share the search for a short route.
+fn Approach.answer_all_at(
+  self,
+  depth_cm: Depth,
+  goals: [Waypoint],
+  old_before: Date,
+  edit answers: [Answer],
+) {
+  require answers.size == goals.size
+
+  claim every i, goal in goals {
+    if @deepest.at(goal) == depth_cm {
+      @is_right(answers[i], goal, old_before)
+    } else {
+      answers[i] == (old answers)[i]
+    }
+  }
+
+  alike = goals.filter(goal => @deepest.at(goal) == depth_cm)
+  distances = search.distances_from(@least, @start, depth_cm, alike)
+  for index, goal in goals {
+    invariant every i, other in goals {
+      if i < index and @deepest.at(other) == depth_cm {
+        @is_right(answers[i], other, old_before)
+      } else {
+        answers[i] == (old answers)[i]
+      }
+    }
+
+    if @deepest.at(goal) != depth_cm { continue }
+    answers[index] = :found(@passage_to(goal, distances, old_before))
+  }
+}
+
 fn Approach.passage_to(self, goal: Waypoint, distances: Field<Int>, old_before: Date) -> Passage {
+  require @deepest.at(goal) > impassable
+  proved require search.keeps_to_depth(distances, @least, @deepest.at(goal))
+
+  claim @is_right(:found(result), goal, old_before)
+
+  proof none_is_deeper(self, goal)
   depth_cm = @deepest.at(goal)
   route = search.trace_route(distances, @start, goal)
+  prove promises.keeps_depth(route, @depths, @vessel, depth_cm)
   limiting_cell = @limiting_cell(route, depth_cm)
   old_surveys = old_surveys_under(@depths, @vessel, route, old_before)
   Passage { depth_cm, limiting_cell, route, old_surveys }
@@ -93,6 +152,8 @@ fn Approach.passage_to(self, goal: Waypoint, distances: Field<Int>, old_before: 
 // The route may cut across a shoal that it could have gone around, if an equally shallow one bars
 // the way later. So this looks where it leaves for good the deeper water that joins the entrance.
 fn Approach.limiting_cell(self, route: [Waypoint], depth_cm: i32) -> Cell {
+  claim promises.passes_over(route, @vessel, result) and @depths.at(result)?.depth_cm == depth_cm
+
   last_deeper = route.find_last_where(point => @deepest.at(point) > depth_cm)
   on_shoal = route[if last_deeper is some(index) { index + 1 } else { 0 }]
   cells = @vessel.new_cells(on_shoal, none)
@@ -106,15 +167,74 @@ fn old_surveys_under(
   route: [Waypoint],
   old_before: Date,
 ) -> List<OldSurvey> {
+  claim every survey: OldSurvey {
+    result.has(survey)
+      == (survey.date < old_before and promises.relies_on(route, depths, vessel, survey))
+  }
+
   var found = Set<OldSurvey>()
   for index, point in route {
-    for cell in vessel.new_cells(point, route.get(index - 1)) {
-      shown = depths.at(cell) else panic("a route stays in surveyed water")
-      if shown.date < old_before {
-        found.add(OldSurvey { date: shown.date, id: shown.survey_id })
+    invariant every survey: OldSurvey {
+      if found.has(survey) {
+        survey.date < old_before and promises.relies_on(route, depths, vessel, survey)
       }
     }
+
+    invariant every i in 0..index {
+      every cell: Cell {
+        if vessel.covers(route[i].x, route[i].y, cell.column, cell.row) {
+          is_noted(cell, depths, old_before, found)
+        }
+      }
+    }
+
+    note_old_surveys(vessel.new_cells(point, route.get(index - 1)), depths, old_before, edit found)
   }
 
   found.keys().sorted()
+}
+
+fn note_old_surveys(cells: [Cell], depths: Grid, old_before: Date, edit found: Set<OldSurvey>) {
+  claim every cell in cells { is_noted(cell, depths, old_before, found) }
+  claim every survey: OldSurvey {
+    found.has(survey)
+      == ((old found).has(survey)
+        or (survey.date < old_before
+          and any cell in cells { promises.governs(survey, depths, cell) }))
+  }
+
+  for cell in cells {
+    shown = depths.at(cell) else panic("a route stays in surveyed water")
+    if shown.date < old_before {
+      found.add(OldSurvey { date: shown.date, id: shown.survey_id })
+    }
+  }
+}
+
+spec fn is_noted(cell: Cell, depths: Grid, old_before: Date, found: Set<OldSurvey>) -> Bool {
+  shown = depths.at(cell) else return true
+  shown.date >= old_before or found.has(OldSurvey { date: shown.date, id: shown.survey_id })
+}
+
+proof fn none_is_deeper(approach: Approach, goal: Waypoint) {
+  claim promises.has_no_route(
+    approach.depths,
+    approach.vessel,
+    approach.start,
+    goal,
+    approach.deepest.at(goal) + 1,
+  )
+
+  prove every route: List<Waypoint> {
+    if is_route(route, approach.start, goal) {
+      not promises.keeps_depth(
+        route,
+        approach.depths,
+        approach.vessel,
+        approach.deepest.at(goal) + 1,
+      )
+    }
+  } by {
+    search.no_route_is_deeper(approach.deepest, approach.least, route, approach.start, goal)
+  }
 }

@@ -1,0 +1,89 @@
+// What makes an answer right, in terms of cells and routes, with no regard to how it was found.
+
+import ./footprint { Footprint }
+import ./grid { Cell, Date, Grid, impassable }
+import ./lattice { Waypoint, is_route }
+import ./passage { Answer, OldSurvey }
+
+// Every surveyed cell is at least this deep, and no other cell is.
+const surveyed: Int = impassable + 1
+
+pub spec fn is_right(
+  answer: Answer,
+  depths: Grid,
+  vessel: Footprint,
+  start: Waypoint,
+  goal: Waypoint,
+  old_before: Date,
+) -> Bool {
+  opaque
+  fits_entrance = has_depth(start, depths, vessel, surveyed)
+  fits_berth = has_depth(goal, depths, vessel, surveyed)
+  match answer {
+    :entrance_blocked => not fits_entrance
+    :berth_blocked => fits_entrance and not fits_berth
+    :unreachable =>
+      fits_entrance and fits_berth and has_no_route(depths, vessel, start, goal, surveyed)
+    :found(found) => {
+      route = found.route
+      is_safe = found.depth_cm >= surveyed and keeps_depth(route, depths, vessel, found.depth_cm)
+      is_deepest = has_no_route(depths, vessel, start, goal, found.depth_cm + 1)
+      names_its_limit = passes_over(route, vessel, found.limiting_cell)
+        and depths.at(found.limiting_cell)?.depth_cm == found.depth_cm
+      names_old_surveys = every survey: OldSurvey {
+        found.old_surveys.has(survey)
+          == (survey.date < old_before and relies_on(route, depths, vessel, survey))
+      }
+
+      is_route(route, start, goal)
+        and is_safe
+        and is_deepest
+        and names_its_limit
+        and names_old_surveys
+    }
+  }
+}
+
+// Every cell under the vessel is this deep, counting any that would be beyond the chart's edge.
+pub spec fn has_depth(point: Waypoint, depths: Grid, vessel: Footprint, depth: Int) -> Bool {
+  every column: Int {
+    every row: Int {
+      if vessel.covers(point.x, point.y, column, row) { depths.depth(column, row) >= depth }
+    }
+  }
+}
+
+pub spec fn keeps_depth(route: [Waypoint], depths: Grid, vessel: Footprint, depth: Int) -> Bool {
+  every point in route { has_depth(point, depths, vessel, depth) }
+}
+
+pub spec fn has_no_route(
+  depths: Grid,
+  vessel: Footprint,
+  start: Waypoint,
+  goal: Waypoint,
+  depth: Int,
+) -> Bool {
+  every route: List<Waypoint> {
+    if is_route(route, start, goal) { not keeps_depth(route, depths, vessel, depth) }
+  }
+}
+
+pub spec fn passes_over(route: [Waypoint], vessel: Footprint, cell: Cell) -> Bool {
+  any point in route { vessel.covers(point.x, point.y, cell.column, cell.row) }
+}
+
+pub spec fn relies_on(
+  route: [Waypoint],
+  depths: Grid,
+  vessel: Footprint,
+  survey: OldSurvey,
+) -> Bool {
+  any cell: Cell {
+    passes_over(route, vessel, cell) and governs(survey, depths, cell)
+  }
+}
+
+pub spec fn governs(survey: OldSurvey, depths: Grid, cell: Cell) -> Bool {
+  depths.at(cell) is some(shown) and shown.survey_id == survey.id and shown.date == survey.date
+}
