@@ -1,6 +1,8 @@
 // The water that a vessel needs: a disc as wide as its clearance, around its center. Lengths here
 // are in half cells, which keeps them whole.
 
+part proofs/footprint
+
 import ./grid { Cell, Positive }
 import ./lattice { Waypoint }
 
@@ -113,27 +115,4 @@ fn push_cells(edit cells: List<Cell>, row: Int, start: Int, end: Int) {
   }
 
   for column in start..end { cells.push(Cell { column: i32(column), row: i32(row) }) }
-}
-
-// The disc lies inside a square, and touches each of its sides.
-pub proof fn covers_within_radius(vessel: Footprint, x: Int, y: Int, column: Int, row: Int) {
-  claim if vessel.covers(x, y, column, row) {
-    gap(x, column) <= vessel.radius() and gap(y, row) <= vessel.radius()
-  }
-
-  claim if gap(x, column) == 0 and gap(y, row) <= vessel.radius() {
-    vessel.covers(x, y, column, row)
-  }
-
-  claim if gap(y, row) == 0 and gap(x, column) <= vessel.radius() {
-    vessel.covers(x, y, column, row)
-  }
-}
-
-pub proof fn chords_grow_inward(vessel: Footprint, inner: Size, outer: Size) {
-  require inner <= outer <= vessel.radius()
-  claim vessel.half_chord(inner) >= vessel.half_chord(outer)
-
-  prove vessel.reaches(outer, vessel.half_chord(outer))
-  prove vessel.reaches(inner, vessel.half_chord(outer))
 }

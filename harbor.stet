@@ -59,7 +59,12 @@ export fn Chart.new(columns: i32, rows: i32, cell_cm: i32) -> Chart fails ChartE
 
 // Adds a copy of the survey. One that's refused changes nothing.
 export fn Chart.add(edit self, survey: Survey) fails SurveyError {
-  claim fails == ((old self).refusal(survey) is not none)
+  spec is_new = every held in old @surveys { held.id != survey.id }
+  spec has_good_readings = every reading in survey.readings {
+    (old @depths).has(reading.cell) and reading.depth_cm > grid.impassable
+  }
+
+  claim succeeds == (is_new and survey.date.is_valid() and has_good_readings)
   claim if succeeds { @surveys == old @surveys + [survey] } else { identical(self, old self) }
   claim @has_shape_of(old self)
 
@@ -151,4 +156,16 @@ pub proof fn history_leaves_no_trace(a: Chart, b: Chart) {
   prove every cell: Cell { a.depths.at(cell) == b.depths.at(cell) }
 
   grid.same_cells_same_grid(a.depths, b.depths)
+}
+
+// `never_added` is any chart that has just the other surveys, however it came by them.
+pub fn withdrawing_is_never_adding(take chart: Chart, survey_id: Int, never_added: Chart) -> Bool {
+  proved require chart.has_shape_of(never_added)
+  proved require never_added.surveys == chart.surveys.filter(survey => survey.id != survey_id)
+
+  claim result
+
+  _ = chart.withdraw(survey_id)
+  proof history_leaves_no_trace(chart, never_added)
+  chart == never_added
 }
