@@ -117,3 +117,22 @@ test "a bad request is refused" {
   undated = Request { ..good, old_before: Date { year: 0, month: 0, day: 0 } }
   expect chart.passages(undated, []) fails :invalid_date
 }
+
+test "any depth gives a passage, from a drying bank to the ends of an int32_t" {
+  depth_cm: i32 = each(i32.min_value() + 1, -40, 0, i32.max_value())
+  var chart = Chart.new(2, 1, 100)
+  readings = [at(0, 0), at(1, 0)].map(cell => Reading { cell, depth_cm })
+  chart.add(Survey { id: Int.min_value(), date: new_year(0), readings })
+  found = find(chart, at(0, 0), at(1, 0), 100)
+  expect found.depth_cm == depth_cm and found.limiting_cell == at(0, 0)
+  expect found.old_surveys.map(survey => survey.id) == [Int.min_value()]
+}
+
+test "the widest vessel fits the largest cell, and not the smallest" {
+  cell_cm: i32 = each(1, i32.max_value())
+  var chart = Chart.new(1, 1, cell_cm)
+  chart.add(drawn(1, 2025, ["9"]))
+  expect ask(chart, at(0, 0), at(0, 0), 1) is :found(_)
+  widest = ask(chart, at(0, 0), at(0, 0), i32.max_value())
+  if cell_cm == 1 { expect widest is :entrance_blocked } else { expect widest is :found(_) }
+}

@@ -1,4 +1,5 @@
 // Tests the library as C sees it: what is copied, what is freed, and how each call fails.
+#include <pthread.h>
 #include "check.h"
 
 static harbor_SoundingOrNone sounding(const harbor_Chart *chart, harbor_Cell at) {
@@ -48,8 +49,36 @@ static void test_a_heap_limit_stops_a_chart_that_is_too_large(void) {
   CHECK(harbor_TRY(&heap, harbor_Chart_new(10000, 10000, 100)) != harbor_RETURNED);
 }
 
+static void *plan_repeatedly(void *chart) {
+  harbor_Request request = {
+    .entrance = cell(0, 0),
+    .width_cm = 100,
+    .old_before = {.year = 2025, .month = 1, .day = 1},
+  };
+  harbor_Cell berth = cell(2, 0);
+  for (int i = 0; i < 10000; i++) {
+    harbor_AnswerListOrRequestError answers = harbor_Chart_passages(chart, &request, (harbor_CellSlice){&berth, 1});
+    CHECK(answers.kind == harbor_AnswerListOrRequestError_ok && answers.ok.data[0].kind == harbor_Answer_found);
+    const harbor_Passage *found = &answers.ok.data[0].found;
+    CHECK(found->depth_cm == 700 && found->route.size == 3 && found->old_surveys.size == 1);
+    harbor_drop_AnswerList(&answers.ok);
+  }
+  return NULL;
+}
+
+static void test_threads_can_plan_on_one_chart(void) {
+  harbor_Chart chart = new_chart(3, 1, 100);
+  harbor_Reading readings[] = {reading(0, 0, 900), reading(1, 0, 700), reading(2, 0, 800)};
+  add(&chart, 1, 2020, readings, 3);
+  pthread_t threads[4];
+  for (int i = 0; i < 4; i++) CHECK(pthread_create(&threads[i], NULL, plan_repeatedly, &chart) == 0);
+  for (int i = 0; i < 4; i++) CHECK(pthread_join(threads[i], NULL) == 0);
+  harbor_drop_Chart(&chart);
+}
+
 int main(void) {
   test_the_chart_keeps_its_own_readings();
   test_bad_input_is_refused_without_stopping_the_process();
   test_a_heap_limit_stops_a_chart_that_is_too_large();
+  test_threads_can_plan_on_one_chart();
 }
