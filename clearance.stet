@@ -24,12 +24,7 @@ pub fn least_depths(depths: Grid, vessel: Footprint) -> Field<i32> {
   prove every point: Waypoint {
     is_least_under(least.at(point), depths, vessel, point.x, point.y)
   } by {
-    if least.has(point) {
-      prove is_right_line(least.lines[point.y], depths, vessel, point.y)
-      prove point.x == 2 * (point.x / 2) + point.y % 2
-    } else {
-      overhang_is_impassable(depths, vessel, point.x, point.y)
-    }
+    if not least.has(point) { overhang_is_impassable(depths, vessel, point.x, point.y) }
   }
 
   least
@@ -61,6 +56,7 @@ pub spec fn is_under(depth: i32, depths: Grid, vessel: Footprint, x: Int, y: Int
 // Handles all the waypoints at one y together. The disc is cut into upright strips, one cell wide.
 // Going inward from the rim, each strip is at least as tall as the last, so only its new rows have
 // to be read. The work for a waypoint then grows with the disc's width, and not with its area.
+// `plain` has the same depths as the grid, and item i of the result is for x = 2 * i + y % 2.
 fn least_along(depths: Grid, plain: [List<i32>], vessel: Footprint, y: Size) -> List<i32> {
   proved require is_copy_of(plain, depths)
 
@@ -92,44 +88,18 @@ fn least_along(depths: Grid, plain: [List<i32>], vessel: Footprint, y: Size) -> 
   var least = List.filled(end - start, i32.max_value())
   var strips = List.filled(depths.columns, i32.max_value())
   var rows_read = Span { start: y / 2, end: y / 2 }
-  prove every i in 0..least.size {
-    is_least_beyond(
-      least[i],
-      depths,
-      vessel,
-      2 * (start + i) + parity,
-      y,
-      2 * strips_per_side - parity,
-    )
-  } by {
-    nothing_is_beyond_the_rim(
-      depths,
-      vessel,
-      2 * (start + i) + parity,
-      y,
-      2 * strips_per_side - parity,
-    )
-  }
 
   for offset in reverse 0..strips_per_side {
-    invariant least.size == end - start and are_strips(strips, depths, rows_read)
-    invariant if offset == strips_per_side {
-      rows_read.start == y / 2 and rows_read.end == y / 2
-    } else {
-      rows_read == span_around(y, vessel.half_chord(max(0, 2 * offset - parity)))
-    }
+    // Each column has its least depth over the rows read so far.
+    invariant are_strips(strips, depths, rows_read)
 
+    // Each waypoint has the least depth of the outer strips that are done.
     invariant every i in 0..least.size {
       is_least_beyond(least[i], depths, vessel, 2 * (start + i) + parity, y, 2 * offset - parity)
     }
 
     across = max(0, 2 * offset - parity)
     rows_needed = span_around(y, vessel.half_chord(across))
-    prove rows_needed.start <= rows_read.start and rows_read.end <= rows_needed.end by {
-      if offset + 1 < strips_per_side {
-        footprint.chords_grow_inward(vessel, across, 2 * offset + 2 - parity)
-      }
-    }
 
     lengthen(edit strips, depths, plain, rows_read, rows_needed)
     rows_read = rows_needed
@@ -142,7 +112,6 @@ fn least_along(depths: Grid, plain: [List<i32>], vessel: Footprint, y: Size) -> 
     } by {
       right = start + i + offset
       left = start + i - offset - 1 + parity
-      prove least[i] == min(before[i], min(strips[left], strips[right]))
       take_in_strips(
         depths,
         vessel,
@@ -159,7 +128,6 @@ fn least_along(depths: Grid, plain: [List<i32>], vessel: Footprint, y: Size) -> 
 
   line[start..end].copy_from(least)
   prove every i in start..end { is_least_under(line[i], depths, vessel, 2 * i + parity, y) } by {
-    prove line[i] == least[i - start]
     all_strips_make_the_disc(least[i - start], depths, vessel, 2 * i + parity, y, -parity)
   }
 

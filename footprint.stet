@@ -85,7 +85,6 @@ pub fn Footprint.new_cells(self, point: Waypoint, previous: Waypoint?) -> List<C
   var cells = List<Cell>()
   rows = span_around(point.y, @radius())
   for row in rows.start..rows.end {
-    invariant every cell in cells { @covers(point.x, point.y, cell.column, cell.row) }
     invariant every cell: Cell {
       if cell.row < row and @newly_covers(point, previous, cell) { cells.has(cell) }
     }

@@ -70,9 +70,7 @@ export fn Chart.add(edit self, survey: Survey) fails SurveyError {
 
   if @refusal(survey) is some(reason) { fail reason }
   survey.lay_on(edit @depths)
-  prove every held in @surveys { held.is_heeded(@depths) } by {
-    surveys.stays_heeded(held, old @depths, @depths)
-  }
+  prove every held in @surveys { held.is_heeded(@depths) }
 
   @surveys.push(survey)
 }
@@ -152,8 +150,6 @@ pub proof fn history_leaves_no_trace(a: Chart, b: Chart) {
   require every survey in b.surveys { a.surveys.has(survey) }
 
   claim identical(a.depths, b.depths)
-
-  prove every cell: Cell { a.depths.at(cell) == b.depths.at(cell) }
 
   grid.same_cells_same_grid(a.depths, b.depths)
 }

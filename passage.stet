@@ -121,14 +121,6 @@ fn Approach.answer_all_at(
   alike = goals.filter(goal => @deepest.at(goal) == depth_cm)
   distances = search.distances_from(@least, @start, depth_cm, alike)
   for index, goal in goals {
-    invariant every i, other in goals {
-      if i < index and @deepest.at(other) == depth_cm {
-        @is_right(answers[i], other, old_before)
-      } else {
-        answers[i] == (old answers)[i]
-      }
-    }
-
     if @deepest.at(goal) != depth_cm { continue }
     answers[index] = :found(@passage_to(goal, distances, old_before))
   }

@@ -45,7 +45,6 @@ pub fn deepest_from(least: Field<i32>, start: Waypoint) -> Field<i32> {
   deepest.set(start, least.at(start))
   frontier.push(Reached { point: start, depth: least.at(start) }, least.at(start))
   loop {
-    invariant deepest.at(start) >= least.at(start)
     invariant every point: Waypoint {
       item = Reached { point, depth: deepest.at(point) }
       frontier.has(item) or has_spread(item, least, deepest)
@@ -64,11 +63,6 @@ fn spread(from: Reached, least: Field<i32>, edit deepest: Field<i32>, edit front
   }
 
   for done, move in Move.all {
-    invariant only_deepens(old deepest, deepest, frontier)
-    invariant every item: Reached {
-      if (old frontier).has(item) { frontier.has(item) }
-    }
-
     invariant every to: Waypoint {
       every i in 0..done {
         if to.x == from.point.x + Move.all[i].across and to.y == from.point.y + Move.all[i].along {
@@ -173,8 +167,6 @@ pub fn distances_from(
   distances.set(start, 0)
   straight.push_back(Visit { point: start, distance: 0 })
   while goals.last() is some(goal) and pop_nearest(edit straight, edit diagonal) is some(from) {
-    invariant keeps_to_depth(distances, least, depth)
-
     if distances.at(goal) <= from.distance { goals.pop() }
     if from.distance > distances.at(from.point) { continue }
 

@@ -23,8 +23,7 @@ pub spec fn Survey.measured(self, cell: Cell, sounding: Sounding) -> Bool {
 // or as shallow with a lower id.
 pub spec fn Survey.is_heeded_at(self, reading: Reading, depths: Grid) -> Bool {
   shown = depths.at(reading.cell) else return false
-  (@date, shown.depth_cm, shown.survey_id) < (shown.date, reading.depth_cm, @id)
-    or (@date, shown.depth_cm, shown.survey_id) == (shown.date, reading.depth_cm, @id)
+  (@date, shown.depth_cm, shown.survey_id) <= (shown.date, reading.depth_cm, @id)
 }
 
 pub spec fn Survey.is_heeded(self, depths: Grid) -> Bool {
@@ -37,12 +36,7 @@ pub fn Survey.lay_on(self, edit depths: Grid) {
 
   claim depths.supersedes(old depths) and @explains(old depths, depths) and @is_heeded(depths)
 
-  for done, reading in @readings {
-    invariant depths.supersedes(old depths) and @explains(old depths, depths)
-    invariant every i in 0..done { @is_heeded_at(@readings[i], depths) }
-
-    depths.offer(reading.cell, @sounding(reading))
-  }
+  for reading in @readings { depths.offer(reading.cell, @sounding(reading)) }
 }
 
 pub fn lay_all(surveys: [Survey], edit depths: Grid) {
@@ -55,16 +49,7 @@ pub fn lay_all(surveys: [Survey], edit depths: Grid) {
   claim depths.columns == old depths.columns and depths.rows == old depths.rows
   claim account_for(surveys, depths) and every survey in surveys { survey.is_heeded(depths) }
 
-  for done, survey in surveys {
-    invariant depths.columns == old depths.columns and depths.rows == old depths.rows
-    invariant account_for(surveys, depths) and every i in 0..done { surveys[i].is_heeded(depths) }
-
-    spec before = depths
-    survey.lay_on(edit depths)
-    prove every i in 0..done { surveys[i].is_heeded(depths) } by {
-      stays_heeded(surveys[i], before, depths)
-    }
-  }
+  for survey in surveys { survey.lay_on(edit depths) }
 }
 
 // Each sounding on the grid is a reading from one of these surveys.
@@ -81,9 +66,4 @@ pub spec fn Survey.explains(self, before: Grid, after: Grid) -> Bool {
   every cell: Cell {
     after.at(cell) == before.at(cell) or (after.at(cell) is some(shown) and @measured(cell, shown))
   }
-}
-
-pub proof fn stays_heeded(survey: Survey, before: Grid, after: Grid) {
-  require survey.is_heeded(before), after.supersedes(before)
-  claim survey.is_heeded(after)
 }

@@ -42,19 +42,6 @@ spec fn is_least_beyond(
   }
 }
 
-proof fn nothing_is_beyond_the_rim(depths: Grid, vessel: Footprint, x: Int, y: Int, across: Int) {
-  require across > vessel.radius()
-  claim is_least_beyond(i32.max_value(), depths, vessel, x, y, across)
-
-  prove every column: Int {
-    every row: Int {
-      if vessel.covers(x, y, column, row) { gap(x, column) < across }
-    }
-  } by {
-    footprint.covers_within_radius(vessel, x, y, column, row)
-  }
-}
-
 proof fn take_in_strips(
   depths: Grid,
   vessel: Footprint,
@@ -79,20 +66,6 @@ proof fn take_in_strips(
     y,
     right - left - 1,
   )
-
-  prove gap(x, left) == max(0, right - left - 1) and gap(x, right) == gap(x, left)
-  prove every row: Int {
-    vessel.covers(x, y, left, row) == (rows.start <= row < rows.end)
-  } by {
-    footprint.covers_within_radius(vessel, x, y, left, row)
-  }
-
-  prove every row: Int {
-    vessel.covers(x, y, right, row) == vessel.covers(x, y, left, row)
-  }
-
-  prove strips[left] == i32.max_value() or is_under(strips[left], depths, vessel, x, y)
-  prove strips[right] == i32.max_value() or is_under(strips[right], depths, vessel, x, y)
 }
 
 proof fn all_strips_make_the_disc(
@@ -119,10 +92,8 @@ proof fn overhang_is_impassable(depths: Grid, vessel: Footprint, x: Int, y: Int)
   if min(x, 2 * depths.columns - x) <= vessel.radius() {
     outside = if x <= vessel.radius() { min(column, -1) } else { max(column, depths.columns) }
     footprint.covers_within_radius(vessel, x, y, outside, row)
-    prove vessel.covers(x, y, outside, row) and depths.depth(outside, row) == impassable
   } else {
     outside = if y <= vessel.radius() { min(row, -1) } else { max(row, depths.rows) }
     footprint.covers_within_radius(vessel, x, y, column, outside)
-    prove vessel.covers(x, y, column, outside) and depths.depth(column, outside) == impassable
   }
 }

@@ -17,14 +17,6 @@ pub proof fn covers_within_radius(vessel: Footprint, x: Int, y: Int, column: Int
   }
 }
 
-pub proof fn chords_grow_inward(vessel: Footprint, inner: Size, outer: Size) {
-  require inner <= outer <= vessel.radius()
-  claim vessel.half_chord(inner) >= vessel.half_chord(outer)
-
-  prove vessel.reaches(outer, vessel.half_chord(outer))
-  prove vessel.reaches(inner, vessel.half_chord(outer))
-}
-
 // At `done / parts` of the way along a move, the vessel is no nearer to a cell than it is at one of
 // the move's ends. So what holds of the cells under the waypoints holds all along the route.
 pub proof fn moves_pass_no_nearer(
