@@ -41,7 +41,7 @@ pub fn Footprint.radius(self) -> Size {
 
 // How far the disc extends each way along a line that's `across` from its center.
 pub fn Footprint.half_chord(self, across: Size) -> Size {
-  require across <= @radius()
+  proved require across <= @radius()
 
   claim result <= @radius()
   claim every along: Size { @reaches(across, along) == (along <= result) }
