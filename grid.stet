@@ -47,7 +47,11 @@ pub fn Grid.new(columns: Positive, rows: Positive) -> Grid {
   Grid { columns, rows, cells: List.filled(rows, List.filled(columns, unsurveyed)) }
 }
 
-pub fn Grid.has(self, cell: Cell) -> Bool { 0 <= cell.column < @columns and 0 <= cell.row < @rows }
+pub fn Grid.has(self, cell: Cell) -> Bool {
+  claim result == (@cells.get(cell.row) is some(line) and 0 <= cell.column < line.size)
+
+  0 <= cell.column < @columns and 0 <= cell.row < @rows
+}
 
 // A cell that's off the grid is unsurveyed.
 pub fn Grid.at(self, cell: Cell) -> Sounding? {

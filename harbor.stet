@@ -107,7 +107,14 @@ export fn Chart.withdraw(edit self, survey_id: Int) -> Bool {
 
 // Returns a cell's depth and the survey that governs it, or none if the cell is unsurveyed or off
 // the chart.
-export fn Chart.sounding(self, cell: Cell) -> Sounding? { @depths.at(cell) }
+export fn Chart.sounding(self, cell: Cell) -> Sounding? {
+  claim promises.is_right_sounding(result, @surveys, cell)
+
+  // Routes are planned on the same depths.
+  claim result == @depths.sounding(cell.column, cell.row)
+
+  @depths.at(cell)
+}
 
 // Returns an answer for each berth, in order. One call for all of them is faster than one for each.
 export fn Chart.passages(self, request: Request, berths: [Cell]) -> List<Answer>

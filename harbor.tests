@@ -27,6 +27,19 @@ test "a cell has no depth until it's surveyed" {
   expect chart.sounding(Cell { column: each(-1, 3), row: 0 }) is none
 }
 
+test "each cell of a large chart shows its own reading" {
+  (columns, rows) = each((300, 40), (40, 300))
+  readings = List.filled_by(columns * rows, i => {
+    Reading { cell: Cell { column: i32(i % columns), row: i32(i / columns) }, depth_cm: i32(i) }
+  })
+
+  var chart = Chart.new(i32(columns), i32(rows), 100)
+  chart.add(Survey { id: 1, date: in_year(2026), readings })
+  for reading in readings {
+    expect chart.sounding(reading.cell)?.depth_cm == reading.depth_cm
+  }
+}
+
 test "the newest survey's shallowest reading governs, whichever survey comes first" {
   silted = survey_of(1, in_year(2020), [(here, 500), (there, -40)])
   dredged = survey_of(2, in_year(2026), [(here, 1210), (here, 1180), (here, 1250)])

@@ -1,9 +1,33 @@
 // What makes an answer right, in terms of cells and routes, with no regard to how it was found.
 
 import ./footprint { Footprint }
-import ./grid { Cell, Date, Grid, impassable }
+import ./grid { Cell, Date, Grid, Sounding, impassable }
 import ./lattice { Waypoint, is_route }
 import ./passage { Answer, OldSurvey }
+import ./survey as surveys { Survey }
+
+// A cell shows the shallowest reading from the newest surveys that measured it, or none if no
+// survey did. Of two surveys that tie, it names the one with the lower id.
+pub spec fn is_right_sounding(answer: Sounding?, in_force: [Survey], cell: Cell) -> Bool {
+  shown = answer else return every survey in in_force {
+    every reading in survey.readings { reading.cell != cell }
+  }
+
+  (any survey in in_force { survey.measured(cell, shown) }) and every survey in in_force {
+    every reading in survey.readings {
+      if reading.cell == cell {
+        is_before(survey.date, shown.date)
+          or (survey.date == shown.date
+            and (shown.depth_cm, shown.survey_id) <= (reading.depth_cm, survey.id))
+      }
+    }
+  }
+}
+
+// This is spelled out, so that it doesn't depend on the order of a Date's fields as `<` does.
+pub spec fn is_before(a: Date, b: Date) -> Bool {
+  (a.year, a.month, a.day) < (b.year, b.month, b.day)
+}
 
 // Every surveyed cell is at least this deep, and no other cell is.
 const surveyed: Int = impassable + 1
