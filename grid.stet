@@ -10,7 +10,22 @@ pub data Cell { column: i32, row: i32 }
 pub data Date { year: u16, month: u8, day: u8 }
 pub Date is Ordered
 
-pub fn Date.is_valid(self) -> Bool { time.Date.of(@year, @month, @day) is not none }
+pub fn Date.is_valid(self) -> Bool {
+  claim result == (@year <= 9999 and 1 <= @day <= days_in(@year, @month))
+
+  time.Date.of(@year, @month, @day) is not none
+}
+
+// The Gregorian calendar. A month that doesn't exist has no days.
+pub spec fn days_in(year: Int, month: Int) -> Int {
+  is_leap_year = year % 4 == 0 and (year % 100 != 0 or year % 400 == 0)
+  match month {
+    1 | 3 | 5 | 7 | 8 | 10 | 12 => 31
+    4 | 6 | 9 | 11 => 30
+    2 => if is_leap_year { 29 } else { 28 }
+    else => 0
+  }
+}
 
 // Where depths are compared, this stands for unsurveyed water. It's shallower than any real depth.
 pub const impassable: i32 = -2_147_483_648

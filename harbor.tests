@@ -59,6 +59,27 @@ test "dates are compared by year, month and day" {
   expect chart.sounding(here)?.survey_id == 2
 }
 
+test "a survey's date has to be on the calendar" {
+  year: u16 = each(0, 1900, 2000, 2024, 2026, 9999)
+  february = if year is 0 | 2000 | 2024 { 29 } else { 28 }
+  for month, days in [0, 31, february, 31, 30, 31, 30, 31, 31, 30, 31, 30, 31, 0] {
+    for day in 0..=32 {
+      var chart = chart_with([])
+      survey = survey_of(1, Date { year, month: u8(month), day: u8(day) }, [])
+      if 1 <= day <= days {
+        chart.add(survey)
+      } else {
+        expect chart.add(survey) fails :invalid_date
+      }
+    }
+  }
+}
+
+test "a year has at most four digits" {
+  var chart = chart_with([])
+  expect chart.add(survey_of(1, in_year(each(10_000, 65_535)), [])) fails :invalid_date
+}
+
 test "of surveys from one day the shallower governs, and then the lower id" {
   first = survey_of(1, in_year(2026), [(here, 900), (there, 700)])
   second = survey_of(2, in_year(2026), [(here, 800), (there, 700)])
