@@ -52,6 +52,9 @@ export fn Chart.new(columns: i32, rows: i32, cell_cm: i32) -> Chart fails ChartE
     result.depths.columns == columns and result.depths.rows == rows
   }
 
+  claim if fails :no_cells { columns < 1 or rows < 1 }
+  claim if fails :invalid_cell_size { cell_cm < 1 }
+
   if columns < 1 or rows < 1 { fail :no_cells }
   if cell_cm < 1 { fail :invalid_cell_size }
   Chart { cell_cm, surveys: [], depths: Grid(columns, rows) }
@@ -67,6 +70,17 @@ export fn Chart.add(edit self, survey: Survey) fails SurveyError {
   claim succeeds == (is_new and survey.date.is_valid() and has_good_readings)
   claim if succeeds { @surveys == old @surveys + [survey] } else { identical(self, old self) }
   claim @has_shape_of(old self)
+
+  // A refusal gives a true reason, and points to the first reading that has that fault.
+  claim if fails :duplicate_id { not is_new }
+  claim if fails :invalid_date { not survey.date.is_valid() }
+  claim if fails :off_chart(index) {
+    survey.readings.find_where(reading => not (old @depths).has(reading.cell)) == index
+  }
+
+  claim if fails :invalid_depth(index) {
+    survey.readings.find_where(reading => reading.depth_cm == i32.min_value()) == index
+  }
 
   if @refusal(survey) is some(reason) { fail reason }
   survey.lay_on(edit @depths)
@@ -130,6 +144,13 @@ export fn Chart.passages(self, request: Request, berths: [Cell]) -> List<Answer>
     result.size == berths.size and every i, answer in result {
       promises.is_right(answer, @depths, disc, start, center_of(berths[i]), request.old_before)
     }
+  }
+
+  claim if fails :invalid_width { request.width_cm < 1 }
+  claim if fails :invalid_date { not request.old_before.is_valid() }
+  claim if fails :entrance_off_chart { not @depths.has(request.entrance) }
+  claim if fails :berth_off_chart(index) {
+    berths.find_where(berth => not @depths.has(berth)) == index
   }
 
   if request.width_cm < 1 { fail :invalid_width }

@@ -8,6 +8,10 @@ import ./grid { Cell }
 pub data Waypoint { x: Int, y: Int } where x.floor_mod(2) == y.floor_mod(2)
 
 pub fn center_of(cell: Cell) -> Waypoint {
+  // The cell's sides are at 2 * column and 2 * column + 2, and likewise for its row.
+  claim 2 * cell.column < result.x < 2 * cell.column + 2
+    and 2 * cell.row < result.y < 2 * cell.row + 2
+
   Waypoint { x: 2 * cell.column + 1, y: 2 * cell.row + 1 }
 }
 
