@@ -164,6 +164,8 @@ fn old_surveys_under(
       == (survey.date < old_before and promises.relies_on(route, depths, vessel, survey))
   }
 
+  claim promises.are_in_order(result)
+
   var found = Set<OldSurvey>()
   for index, point in route {
     invariant every survey: OldSurvey {

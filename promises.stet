@@ -56,7 +56,7 @@ pub spec fn is_right(
         and depths.at(found.limiting_cell)?.depth_cm == found.depth_cm
       names_old_surveys = every survey: OldSurvey {
         found.old_surveys.has(survey)
-          == (survey.date < old_before and relies_on(route, depths, vessel, survey))
+          == (is_before(survey.date, old_before) and relies_on(route, depths, vessel, survey))
       }
 
       is_route(route, start, goal)
@@ -64,6 +64,7 @@ pub spec fn is_right(
         and is_deepest
         and names_its_limit
         and names_old_surveys
+        and are_in_order(found.old_surveys)
     }
   }
 }
@@ -105,6 +106,14 @@ pub spec fn relies_on(
 ) -> Bool {
   any cell: Cell {
     passes_over(route, vessel, cell) and governs(survey, depths, cell)
+  }
+}
+
+// Oldest first, and then by id, with none listed twice.
+pub spec fn are_in_order(listed: [OldSurvey]) -> Bool {
+  every i in 1..listed.size {
+    is_before(listed[i - 1].date, listed[i].date)
+      or (listed[i - 1].date == listed[i].date and listed[i - 1].id < listed[i].id)
   }
 }
 

@@ -99,6 +99,17 @@ test "old surveys count only where they govern a cell in the clearance width" {
   expect find(chart, at(1, 1), at(3, 1), 300).old_surveys.map(survey => survey.id) == [3, 2]
 }
 
+test "old surveys are listed once each, oldest first, and then by id" {
+  var chart = chart_of(["......"])
+  chart.add(drawn(7, 2020, ["9....9"]))
+  chart.add(drawn(-3, 2020, [".9"]))
+  chart.add(Survey { ..drawn(2, 2020, ["..9"]), date: Date { year: 2020, month: 1, day: 2 } })
+  chart.add(drawn(5, 2020, ["...9"]))
+  chart.add(Survey { ..drawn(9, 2019, ["....9"]), date: Date { year: 2019, month: 12, day: 31 } })
+  listed = find(chart, at(0, 0), at(5, 0), 100).old_surveys
+  expect listed.map(survey => survey.id) == [9, -3, 5, 7, 2]
+}
+
 test "withdrawing a dredging survey brings the old passage back" {
   var chart = chart_of(["949", "959"])
   before = find(chart, at(0, 0), at(2, 0), 100)
