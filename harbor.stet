@@ -43,9 +43,13 @@ pub type Chart { cell_cm: Positive, surveys: List<Survey>, depths: Grid }
   claim every survey in @surveys { survey.is_heeded(@depths) }
   // No depth is made up, or left over from a survey that's gone.
   claim surveys.account_for(@surveys, @depths)
+  // A withdrawal can lay any reading on the grid again.
+  claim every survey in @surveys { survey.fits(@depths) }
 
 // Makes an unsurveyed chart of square cells, each `cell_cm` on a side.
 export fn Chart.new(columns: i32, rows: i32, cell_cm: i32) -> Chart fails ChartError {
+  claim never panics
+  claim terminates
   claim succeeds == (columns > 0 and rows > 0 and cell_cm > 0)
   claim if succeeds { result.surveys.is_empty() and result.cell_cm == cell_cm }
   claim if succeeds {
@@ -67,6 +71,8 @@ export fn Chart.add(edit self, survey: Survey) fails SurveyError {
     (old @depths).has(reading.cell) and reading.depth_cm > grid.impassable
   }
 
+  claim never panics
+  claim terminates
   claim succeeds == (is_new and survey.date.is_valid() and has_good_readings)
   claim if succeeds { @surveys == old @surveys + [survey] } else { identical(self, old self) }
   claim @has_shape_of(old self)
@@ -106,6 +112,8 @@ fn Chart.refusal(self, survey: Survey) -> SurveyError? {
 // Takes a survey out, and gives its cells back to the surveys under it. Returns false if the chart
 // has no survey with this id.
 export fn Chart.withdraw(edit self, survey_id: Int) -> Bool {
+  claim never panics
+  claim terminates
   claim result == (old @surveys).any(survey => survey.id == survey_id)
   claim @surveys == (old @surveys).filter(survey => survey.id != survey_id)
   claim @has_shape_of(old self)
@@ -122,6 +130,8 @@ export fn Chart.withdraw(edit self, survey_id: Int) -> Bool {
 // Returns a cell's depth and the survey that governs it, or none if the cell is unsurveyed or off
 // the chart.
 export fn Chart.sounding(self, cell: Cell) -> Sounding? {
+  claim never panics
+  claim terminates
   claim promises.is_right_sounding(result, @surveys, cell)
 
   // Routes are planned on the same depths.

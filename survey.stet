@@ -1,6 +1,6 @@
 // Dated sets of depth measurements, and how they are laid on the grid.
 
-import ./grid { Cell, Date, Grid, Sounding }
+import ./grid { Cell, Date, Grid, Sounding, impassable }
 
 // One measurement, in centimeters below the chart's datum. A bank that dries is negative.
 pub data Reading { cell: Cell, depth_cm: i32 }
@@ -30,22 +30,26 @@ pub spec fn Survey.is_heeded(self, depths: Grid) -> Bool {
   every reading in @readings { @is_heeded_at(reading, depths) }
 }
 
+// Each reading is on the grid, and can't be mistaken for unsurveyed water.
+pub spec fn Survey.fits(self, depths: Grid) -> Bool {
+  every reading in @readings { depths.has(reading.cell) and reading.depth_cm > impassable }
+}
+
 // Offers each reading to its cell. Doing that a second time changes nothing.
 pub fn Survey.lay_on(self, edit depths: Grid) {
-  proved require every reading in @readings { depths.has(reading.cell) }
+  proved require @fits(depths)
 
+  claim never panics
   claim depths.supersedes(old depths) and @explains(old depths, depths) and @is_heeded(depths)
 
   for reading in @readings { depths.offer(reading.cell, @sounding(reading)) }
 }
 
 pub fn lay_all(surveys: [Survey], edit depths: Grid) {
-  proved require every survey in surveys {
-    every reading in survey.readings { depths.has(reading.cell) }
-  }
-
+  proved require every survey in surveys { survey.fits(depths) }
   proved require account_for(surveys, depths)
 
+  claim never panics
   claim depths.columns == old depths.columns and depths.rows == old depths.rows
   claim account_for(surveys, depths) and every survey in surveys { survey.is_heeded(depths) }
 
