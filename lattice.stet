@@ -44,6 +44,9 @@ pub spec fn is_route(route: [Waypoint], start: Waypoint, goal: Waypoint) -> Bool
     and every i in 1..route.size { are_neighbors(route[i - 1], route[i]) }
 }
 
+// A list of waypoints that, unlike a List, can be of any length.
+pub spec data Path { points: List<Waypoint> }
+
 // A value for every waypoint. Those beyond the lines all have the value `outside`.
 pub data Field<T: Plain + Equal> { lines: List<List<T>>, outside: T }
 
@@ -60,13 +63,19 @@ pub fn Field.set(edit self, point: Waypoint, value: T) {
 
   claim @at(point) == value
   claim every other: Waypoint { other == point or @at(other) == (old self).at(other) }
+  claim same_shape(self, old self)
 
   @lines[point.y][point.x / 2] = value
+}
+
+pub spec fn same_shape<A: Plain + Equal, B: Plain + Equal>(a: Field<A>, b: Field<B>) -> Bool {
+  every point: Waypoint { a.has(point) == b.has(point) }
 }
 
 // Returns a field of the same shape that has one value everywhere.
 pub fn filled_like<T: Plain + Equal>(other: Field<i32>, value: T) -> Field<T> {
   claim every point: Waypoint { result.at(point) == value }
+  claim same_shape(result, other) and result.outside == value
 
   Field { lines: other.lines.map(line => List.filled(line.size, value)), outside: value }
 }

@@ -4,8 +4,10 @@
 // Depth and length take a search each. One search can't do both, since a detour that's deeper so
 // far is wasted if a shoal comes later.
 
+part proofs/search
+
 import ./grid { impassable }
-import ./lattice { Field, Move, Waypoint, are_neighbors, is_route }
+import ./lattice { Field, Move, Path, Waypoint, are_neighbors, is_route, same_shape }
 
 data Reached { point: Waypoint, depth: i32 }
 
@@ -19,18 +21,18 @@ spec fn Frontier.has(self, item: Reached) -> Bool {
   @level.has(item) or @shallower.items().has(item)
 }
 
+spec fn Frontier.size(self) -> Int { @level.size + @shallower.size }
+
 fn Frontier.push(edit self, item: Reached, current_depth: i32) {
-  claim @has(item) and every other: Reached {
-    if (old self).has(other) { @has(other) }
-  }
+  claim @size() == (old self).size() + 1
+  claim every other: Reached { @has(other) == (other == item or (old self).has(other)) }
 
   if item.depth == current_depth { @level.push(item) } else { @shallower.push(item, is_deeper) }
 }
 
 fn Frontier.pop(edit self) -> Reached? {
-  claim every item: Reached {
-    if (old self).has(item) { result is some(popped) and (item == popped or @has(item)) }
-  }
+  claim if result is some(popped) { (old self).has(popped) and @size() == (old self).size() - 1 }
+  claim every item: Reached { (old self).has(item) == (result == item or @has(item)) }
 
   @level.pop() else @shallower.pop(is_deeper)
 }
@@ -39,23 +41,47 @@ fn Frontier.pop(edit self) -> Reached? {
 pub fn deepest_from(least: Field<i32>, start: Waypoint) -> Field<i32> {
   require least.outside == impassable, least.at(start) > impassable
 
-  claim bounds_routes(result, least, start)
+  claim never panics
+  claim terminates
+  claim bounds_routes(result, least, start) and has_routes(result, least, start)
 
   var deepest = lattice.filled_like(least, impassable), frontier = Frontier {}
   deepest.set(start, least.at(start))
   frontier.push(Reached { point: start, depth: least.at(start) }, least.at(start))
+  proof start_is_joined(least, start)
   loop {
     invariant every point: Waypoint {
       item = Reached { point, depth: deepest.at(point) }
       frontier.has(item) or has_spread(item, least, deepest)
     }
 
+    invariant same_shape(deepest, least) and has_routes(deepest, least, start)
+    invariant every item: Reached {
+      if frontier.has(item) { impassable < item.depth <= deepest.at(item.point) }
+    }
+
+    decreases shortfall(deepest) + frontier.size()
+
     from = frontier.pop() else return deepest
+    spec before = deepest
     spread(from, least, edit deepest, edit frontier)
+    proof spreading_keeps_routes(before, deepest, least, start, from)
   }
 }
 
 fn spread(from: Reached, least: Field<i32>, edit deepest: Field<i32>, edit frontier: Frontier) {
+  proved require least.outside == impassable, least.has(from.point), same_shape(deepest, least)
+
+  claim never panics
+  claim same_shape(deepest, least)
+  claim shortfall(deepest) + frontier.size() <= shortfall(old deepest) + (old frontier).size()
+  claim changes_come_from(from, least, old deepest, deepest)
+  claim every item: Reached {
+    if frontier.has(item) {
+      (old frontier).has(item) or impassable < item.depth <= deepest.at(item.point)
+    }
+  }
+
   claim has_spread(from, least, deepest)
   claim only_deepens(old deepest, deepest, frontier)
   claim every item: Reached {
@@ -100,6 +126,29 @@ pub spec fn bounds_routes(deepest: Field<i32>, least: Field<i32>, start: Waypoin
   deepest.at(start) >= least.at(start) and every point: Waypoint {
     has_spread(Reached { point, depth: deepest.at(point) }, least, deepest)
   }
+}
+
+// The search made nothing up: each depth is that of a real route.
+pub spec fn has_routes(deepest: Field<i32>, least: Field<i32>, start: Waypoint) -> Bool {
+  every point: Waypoint {
+    if deepest.at(point) > impassable { are_joined(least, start, point, deepest.at(point)) }
+  }
+}
+
+// Some route from `start` to `goal` is at least this deep.
+pub spec fn are_joined(least: Field<i32>, start: Waypoint, goal: Waypoint, depth: Int) -> Bool {
+  opaque
+  any path: Path { joins(path.points, least, start, goal, depth) }
+}
+
+pub spec fn joins(
+  route: [Waypoint],
+  least: Field<i32>,
+  start: Waypoint,
+  goal: Waypoint,
+  depth: Int,
+) -> Bool {
+  is_route(route, start, goal) and every point in route { least.at(point) >= depth }
 }
 
 pub proof fn no_route_is_deeper(
