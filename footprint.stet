@@ -70,17 +70,22 @@ pub fn Footprint.columns_in(self, point: Waypoint, row: Int) -> Span {
     (result.start <= column < result.end) == @covers(point.x, point.y, column, row)
   }
 
+  claim result.start <= result.end
+
   across = max(0, (point.y - (2 * row + 1)).abs() - 1)
   if across > @radius() { return Span { start: 0, end: 0 } }
   span_around(point.x, @half_chord(across))
 }
 
 // Returns the cells that the disc covers at `point`, apart from any that it covered at `previous`.
+// They're in order of row, and then of column.
 pub fn Footprint.new_cells(self, point: Waypoint, previous: Waypoint?) -> List<Cell> {
   claim every cell in result { @covers(point.x, point.y, cell.column, cell.row) }
   claim every cell: Cell {
     if @newly_covers(point, previous, cell) { result.has(cell) }
   }
+
+  claim are_in_order(result)
 
   var cells = List<Cell>()
   rows = span_around(point.y, @radius())
@@ -88,6 +93,8 @@ pub fn Footprint.new_cells(self, point: Waypoint, previous: Waypoint?) -> List<C
     invariant every cell: Cell {
       if cell.row < row and @newly_covers(point, previous, cell) { cells.has(cell) }
     }
+
+    invariant are_in_order(cells) and every cell in cells { cell.row < row }
 
     now = @columns_in(point, row)
     before = if previous is some(earlier) {
@@ -108,10 +115,22 @@ pub spec fn Footprint.newly_covers(self, point: Waypoint, previous: Waypoint?, c
     and not (previous is some(earlier) and @covers(earlier.x, earlier.y, cell.column, cell.row))
 }
 
+pub spec fn are_in_order(cells: [Cell]) -> Bool {
+  cells.strictly_sorted((a, b) => (a.row, a.column) < (b.row, b.column))
+}
+
 fn push_cells(edit cells: List<Cell>, row: Int, start: Int, end: Int) {
+  proved require are_in_order(cells), every cell in cells { (cell.row, cell.column) < (row, start) }
+
+  claim are_in_order(cells)
   claim every cell: Cell {
     cells.has(cell) == ((old cells).has(cell) or (cell.row == row and start <= cell.column < end))
   }
 
-  for column in start..end { cells.push(Cell { column: i32(column), row: i32(row) }) }
+  for column in start..end {
+    invariant are_in_order(cells)
+      and every cell in cells { (cell.row, cell.column) < (row, column) }
+
+    cells.push(Cell { column: i32(column), row: i32(row) })
+  }
 }

@@ -1,9 +1,11 @@
 // Finds the passage to each berth, with the shoal that limits it and the old surveys under it.
 
+part proofs/passage
+
 import ./clearance
 import ./footprint { Footprint }
 import ./grid { Cell, Date, Depth, Grid, impassable }
-import ./lattice { Field, Waypoint, center_of, is_route }
+import ./lattice { Field, Path, Waypoint, center_of, is_route }
 import ./promises
 import ./search
 
@@ -14,7 +16,7 @@ pub OldSurvey is Ordered
 pub data Passage {
   // The least depth anywhere in the clearance width. No route to the berth is deeper.
   depth_cm: i32,
-  // A cell in the clearance width that has exactly that depth.
+  // A cell in the clearance width that has exactly that depth, on a shoal that can't be avoided.
   limiting_cell: Cell,
   // From the center of the entrance's cell to the center of the berth's, in steps of at most a
   // cell.
@@ -65,6 +67,7 @@ type Approach {
 }
   claim clearance.are_least_depths(@least, @depths, @vessel) and @least.at(@start) > impassable
   claim search.bounds_routes(@deepest, @least, @start)
+    and search.has_routes(@deepest, @least, @start)
 
 spec fn Approach.is_right(self, answer: Answer, goal: Waypoint, old_before: Date) -> Bool {
   promises.is_right(answer, @depths, @vessel, @start, goal, old_before)
@@ -96,7 +99,7 @@ fn Approach.obstacle(self, goal: Waypoint) -> Answer {
 
   claim every old_before: Date { @is_right(result, goal, old_before) }
 
-  proof none_is_deeper(self, goal)
+  proof none_is_deeper(self, goal, @deepest.at(goal))
   if @least.at(goal) == impassable { :berth_blocked } else { :unreachable }
 }
 
@@ -132,7 +135,7 @@ fn Approach.passage_to(self, goal: Waypoint, distances: Field<Int>, old_before: 
 
   claim @is_right(:found(result), goal, old_before)
 
-  proof none_is_deeper(self, goal)
+  proof none_is_deeper(self, goal, @deepest.at(goal))
   depth_cm = @deepest.at(goal)
   route = search.trace_route(distances, @start, goal)
   prove promises.keeps_depth(route, @depths, @vessel, depth_cm)
@@ -143,14 +146,21 @@ fn Approach.passage_to(self, goal: Waypoint, distances: Field<Int>, old_before: 
 
 // The route may cut across a shoal that it could have gone around, if an equally shallow one bars
 // the way later. So this looks where it leaves for good the deeper water that joins the entrance.
-fn Approach.limiting_cell(self, route: [Waypoint], depth_cm: i32) -> Cell {
+fn Approach.limiting_cell(self, route: [Waypoint], depth_cm: Depth) -> Cell {
+  proved require route.size > 0, @deepest.at(route[route.size - 1]) == depth_cm
+  proved require search.joins(route, @least, @start, route[route.size - 1], depth_cm)
+
   claim promises.passes_over(route, @vessel, result) and @depths.at(result)?.depth_cm == depth_cm
+  claim promises.is_on_the_bar(result, route, @depths, @vessel, depth_cm)
 
   last_deeper = route.find_last_where(point => @deepest.at(point) > depth_cm)
-  on_shoal = route[if last_deeper is some(index) { index + 1 } else { 0 }]
-  cells = @vessel.new_cells(on_shoal, none)
-  cells.first_where(cell => @depths.at(cell)?.depth_cm == depth_cm)
+  bar = if last_deeper is some(index) { index + 1 } else { 0 }
+  cells = @vessel.new_cells(route[bar], none)
+  first = cells.first_where(cell => @depths.at(cell)?.depth_cm == depth_cm)
     else panic("a waypoint's depth is that of a cell under it")
+  prove promises.is_first_under(first, route[bar], @depths, @vessel, depth_cm)
+  proof bar_is_unavoidable(self, route, bar, first, depth_cm)
+  first
 }
 
 fn old_surveys_under(
@@ -208,27 +218,4 @@ fn note_old_surveys(cells: [Cell], depths: Grid, old_before: Date, edit found: S
 spec fn is_noted(cell: Cell, depths: Grid, old_before: Date, found: Set<OldSurvey>) -> Bool {
   shown = depths.at(cell) else return true
   shown.date >= old_before or found.has(OldSurvey { date: shown.date, id: shown.survey_id })
-}
-
-proof fn none_is_deeper(approach: Approach, goal: Waypoint) {
-  claim promises.has_no_route(
-    approach.depths,
-    approach.vessel,
-    approach.start,
-    goal,
-    approach.deepest.at(goal) + 1,
-  )
-
-  prove every route: List<Waypoint> {
-    if is_route(route, approach.start, goal) {
-      not promises.keeps_depth(
-        route,
-        approach.depths,
-        approach.vessel,
-        approach.deepest.at(goal) + 1,
-      )
-    }
-  } by {
-    search.no_route_is_deeper(approach.deepest, approach.least, route, approach.start, goal)
-  }
 }

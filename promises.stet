@@ -2,7 +2,7 @@
 
 import ./footprint { Footprint }
 import ./grid { Cell, Date, Grid, Sounding, impassable }
-import ./lattice { Waypoint, is_route }
+import ./lattice { Path, Waypoint, is_route }
 import ./passage { Answer, OldSurvey }
 import ./survey as surveys { Survey }
 
@@ -63,6 +63,7 @@ pub spec fn is_right(
         and is_safe
         and is_deepest
         and names_its_limit
+        and is_on_the_bar(found.limiting_cell, route, depths, vessel, found.depth_cm)
         and names_old_surveys
         and are_in_order(found.old_surveys)
     }
@@ -89,8 +90,44 @@ pub spec fn has_no_route(
   goal: Waypoint,
   depth: Int,
 ) -> Bool {
-  every route: List<Waypoint> {
-    if is_route(route, start, goal) { not keeps_depth(route, depths, vessel, depth) }
+  every path: Path {
+    if is_route(path.points, start, goal) { not keeps_depth(path.points, depths, vessel, depth) }
+  }
+}
+
+// The cell is under the vessel where the route last leaves deeper water. So it's on a shoal that
+// can't be gone around: a deeper route gets as far as the waypoint before, and none gets to this
+// waypoint or to any later one.
+pub spec fn is_on_the_bar(
+  cell: Cell,
+  route: [Waypoint],
+  depths: Grid,
+  vessel: Footprint,
+  depth: Int,
+) -> Bool {
+  opaque
+  any bar in 0..route.size {
+    (bar == 0 or not has_no_route(depths, vessel, route[0], route[bar - 1], depth + 1))
+      and (every i in bar..route.size {
+        has_no_route(depths, vessel, route[0], route[i], depth + 1)
+      })
+      and is_first_under(cell, route[bar], depths, vessel, depth)
+  }
+}
+
+// Of the cells with this depth under the vessel, it has the lowest row, and then the lowest column.
+pub spec fn is_first_under(
+  cell: Cell,
+  point: Waypoint,
+  depths: Grid,
+  vessel: Footprint,
+  depth: Int,
+) -> Bool {
+  vessel.covers(point.x, point.y, cell.column, cell.row) and every other: Cell {
+    if vessel.covers(point.x, point.y, other.column, other.row)
+        and depths.at(other)?.depth_cm == depth {
+      (cell.row, cell.column) <= (other.row, other.column)
+    }
   }
 }
 

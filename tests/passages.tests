@@ -90,6 +90,23 @@ test "the limiting cell is on the bar, and not on a shoal that could be avoided"
   expect find(chart, at(0, 0), at(6, 0), 100).limiting_cell == at(3, 0)
 }
 
+test "a shoal that could be avoided isn't named, though the route crosses it just before the bar" {
+  chart = chart_of(["9599599", "9999599"])
+  found = find(chart, at(0, 0), at(6, 0), 100)
+  expect found.route.all(point => point.y == 1) and found.limiting_cell == at(4, 0)
+}
+
+test "of two bars the one nearer to the entrance is named, even under the entrance itself" {
+  expect find(chart_of(["95959"]), at(0, 0), at(4, 0), 100).limiting_cell == at(1, 0)
+  expect find(chart_of(["95959"]), at(4, 0), at(0, 0), 100).limiting_cell == at(3, 0)
+  expect find(chart_of(["59959"]), at(0, 0), at(4, 0), 100).limiting_cell == at(0, 0)
+}
+
+test "of equal cells under the vessel, the lowest row is named, and then the lowest column" {
+  chart = chart_of(["955", "595", "555"])
+  expect find(chart, at(1, 1), at(1, 1), 300).limiting_cell == at(1, 0)
+}
+
 test "old surveys count only where they govern a cell in the clearance width" {
   var chart = chart_of(["99.99", "99999", "9.9.9", "....."])
   chart.add(drawn(2, 2024, ["..9"]))

@@ -1,0 +1,46 @@
+// What the searches' results, which are about waypoints, say about the cells under the vessel.
+
+part of passage
+
+spec fn Approach.has_no_route(self, goal: Waypoint, depth: Int) -> Bool {
+  promises.has_no_route(@depths, @vessel, @start, goal, depth)
+}
+
+proof fn none_is_deeper(approach: Approach, goal: Waypoint, depth: Int) {
+  require approach.deepest.at(goal) <= depth
+  claim approach.has_no_route(goal, depth + 1)
+
+  prove every path: Path {
+    if is_route(path.points, approach.start, goal) {
+      not promises.keeps_depth(path.points, approach.depths, approach.vessel, depth + 1)
+    }
+  } by {
+    search.no_route_is_deeper(approach.deepest, approach.least, path.points, approach.start, goal)
+  }
+}
+
+proof fn one_is_deeper(approach: Approach, goal: Waypoint, depth: Int) {
+  require impassable <= depth < approach.deepest.at(goal)
+  claim not approach.has_no_route(goal, depth + 1)
+
+  unfold search.are_joined(approach.least, approach.start, goal, approach.deepest.at(goal))
+}
+
+proof fn bar_is_unavoidable(
+  approach: Approach,
+  route: [Waypoint],
+  bar: Size,
+  cell: Cell,
+  depth: Depth,
+) {
+  require bar < route.size, route[0] == approach.start
+  require bar == 0 or approach.deepest.at(route[bar - 1]) > depth
+  require every i in bar..route.size { approach.deepest.at(route[i]) <= depth }
+  require promises.is_first_under(cell, route[bar], approach.depths, approach.vessel, depth)
+  claim promises.is_on_the_bar(cell, route, approach.depths, approach.vessel, depth)
+
+  if bar > 0 { one_is_deeper(approach, route[bar - 1], depth) }
+  prove every i in bar..route.size { approach.has_no_route(route[i], depth + 1) } by {
+    none_is_deeper(approach, route[i], depth)
+  }
+}
