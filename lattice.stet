@@ -44,6 +44,11 @@ pub spec fn is_route(route: [Waypoint], start: Waypoint, goal: Waypoint) -> Bool
     and every i in 1..route.size { are_neighbors(route[i - 1], route[i]) }
 }
 
+// In 99ths of a cell. Half a cell's diagonal is 70.004 of them, and counts as 70.
+pub spec fn step_length(a: Waypoint, b: Waypoint) -> Int {
+  if a.x == b.x or a.y == b.y { 99 } else { 70 }
+}
+
 // A list of waypoints that, unlike a List, can be of any length.
 pub spec data Path { points: List<Waypoint> }
 

@@ -132,6 +132,7 @@ fn Approach.answer_all_at(
 fn Approach.passage_to(self, goal: Waypoint, distances: Field<Int>, old_before: Date) -> Passage {
   require @deepest.at(goal) > impassable
   proved require search.keeps_to_depth(distances, @least, @deepest.at(goal))
+  proved require search.can_be_traced(distances, @start)
 
   claim @is_right(:found(result), goal, old_before)
 

@@ -4,10 +4,10 @@
 // Depth and length take a search each. One search can't do both, since a detour that's deeper so
 // far is wasted if a shoal comes later.
 
-part proofs/search
+part proofs/distances, proofs/search
 
 import ./grid { impassable }
-import ./lattice { Field, Move, Path, Waypoint, are_neighbors, is_route, same_shape }
+import ./lattice { Field, Move, Path, Waypoint, are_neighbors, is_route, same_shape, step_length }
 
 data Reached { point: Waypoint, depth: i32 }
 
@@ -170,7 +170,10 @@ pub proof fn no_route_is_deeper(
 // start. Many routes are equally short, so this holds its course for as long as it can.
 pub fn trace_route(distances: Field<Int>, start: Waypoint, goal: Waypoint) -> List<Waypoint> {
   require distances.at(goal) != unreached
+  proved require can_be_traced(distances, start)
 
+  claim never panics
+  claim terminates
   claim is_route(result, start, goal) and every point in result { distances.at(point) != unreached }
 
   var route: List<Waypoint> = [goal], point = goal, course = Move.left
@@ -178,6 +181,9 @@ pub fn trace_route(distances: Field<Int>, start: Waypoint, goal: Waypoint) -> Li
     invariant is_route(route, goal, point)
       and every passed in route { distances.at(passed) != unreached }
 
+    decreases distances.at(point)
+
+    proof some_move_leads_back(distances, start, point)
     if not leads_back(distances, point, course) {
       course = Move.all.first_where(move => leads_back(distances, point, move))
         else panic("each distance came from a neighbor")
@@ -198,9 +204,47 @@ const unreached = Int.max_value()
 
 data Visit { point: Waypoint, distance: Int }
 
+// The waypoints whose neighbors are still to be looked at, by the kind of move that reached them.
+// With only two lengths of move, each queue stays sorted, and no heap is needed.
+type Queues { straight: Deque<Visit> = Deque(), diagonal: Deque<Visit> = Deque() }
+
+fn Queues.push(edit self, visit: Visit, move: Move) {
+  proved require @are_sorted_from(visit.distance - move.length)
+
+  claim @are_sorted_from(visit.distance - move.length) and @size() == (old self).size() + 1
+  claim every other: Visit { @has(other) == (other == visit or (old self).has(other)) }
+
+  if move.length == Move.right.length {
+    @straight.push_back(visit)
+  } else {
+    @diagonal.push_back(visit)
+  }
+}
+
+fn Queues.pop_nearest(edit self) -> Visit? {
+  claim if result is some(popped) {
+    (old self).has(popped) and @size() == (old self).size() - 1
+  } else {
+    (old self).size() == 0 and @size() == 0
+  }
+
+  claim every visit: Visit { (old self).has(visit) == (result == visit or @has(visit)) }
+  claim every horizon: Int {
+    if (old self).are_sorted_from(horizon) and result is some(popped) {
+      horizon <= popped.distance and @are_sorted_from(popped.distance)
+    }
+  }
+
+  if @diagonal.is_empty()
+      or (not @straight.is_empty() and @straight[0].distance <= @diagonal[0].distance) {
+    @straight.pop_front()
+  } else {
+    @diagonal.pop_front()
+  }
+}
+
 // Returns how far each waypoint is from `start`, by routes that are at least `depth` deep. It stops
-// once it has reached all the goals. This is Dijkstra's algorithm, but with only two lengths of
-// move, a queue for each stays sorted, and no heap is needed.
+// once it has reached all the goals. This is Dijkstra's algorithm.
 pub fn distances_from(
   least: Field<i32>,
   start: Waypoint,
@@ -209,40 +253,93 @@ pub fn distances_from(
 ) -> Field<Int> {
   require least.outside < depth <= least.at(start)
 
-  claim keeps_to_depth(result, least, depth)
+  claim never panics except [route_is_too_long]
+  claim terminates
+  claim keeps_to_depth(result, least, depth) and can_be_traced(result, start)
 
-  var distances = lattice.filled_like(least, unreached)
-  var straight = Deque<Visit>(), diagonal = Deque<Visit>()
+  var distances = lattice.filled_like(least, unreached), queues = Queues {}
   distances.set(start, 0)
-  straight.push_back(Visit { point: start, distance: 0 })
-  while goals.last() is some(goal) and pop_nearest(edit straight, edit diagonal) is some(from) {
+  queues.straight.push_back(Visit { point: start, distance: 0 })
+
+  // The distance of the latest visit. No distance up to this one will change again.
+  spec var horizon = 0
+  while goals.last() is some(goal) {
+    invariant same_shape(distances, least) and distances.outside == unreached
+    invariant 0 <= horizon < unreached and queues.are_sorted_from(horizon)
+    invariant queues.agree_with(distances)
+    invariant keeps_to_depth(distances, least, depth) and come_from(distances, start, horizon)
+    decreases total(distances) + queues.size()
+
+    from = queues.pop_nearest() else break
+    spec horizon = from.distance
     if distances.at(goal) <= from.distance { goals.pop() }
     if from.distance > distances.at(from.point) { continue }
-
-    for move in Move.all {
-      visit = Visit { point: from.point.after(move), distance: from.distance + move.length }
-      if visit.distance >= distances.at(visit.point) or least.at(visit.point) < depth { continue }
-
-      distances.set(visit.point, visit.distance)
-      if move.length == Move.right.length {
-        straight.push_back(visit)
-      } else {
-        diagonal.push_back(visit)
-      }
-    }
+    if from.distance > farthest { route_is_too_long(from.distance) }
+    spec before = distances
+    relax(from, least, depth, edit distances, edit queues)
+    proof relaxing_keeps_origins(before, distances, least, depth, start, from)
   }
 
   distances
+}
+
+// One more move from here is still short of `unreached`.
+const farthest = unreached - 100
+
+// This would take a route of some 10^17 waypoints, which no memory holds.
+fn route_is_too_long(distance: Int) -> never {
+  proved require distance > 9_000_000_000_000_000_000
+
+  panic("a route's length doesn't fit in 64 bits: {distance}")
+}
+
+fn relax(
+  from: Visit,
+  least: Field<i32>,
+  depth: i32,
+  edit distances: Field<Int>,
+  edit queues: Queues,
+) {
+  proved require least.outside < depth, least.has(from.point), same_shape(distances, least)
+  proved require 0 <= from.distance <= farthest,
+    queues.are_sorted_from(from.distance),
+    queues.agree_with(distances)
+
+  claim never panics
+  claim same_shape(distances, least) and distances.outside == old distances.outside
+  claim queues.are_sorted_from(from.distance) and queues.agree_with(distances)
+  claim total(distances) + queues.size() <= total(old distances) + (old queues).size()
+  claim shortcuts_come_from(from, least, depth, old distances, distances)
+
+  for move in Move.all {
+    visit = Visit { point: from.point.after(move), distance: from.distance + move.length }
+    if visit.distance >= distances.at(visit.point) or least.at(visit.point) < depth { continue }
+
+    distances.set(visit.point, visit.distance)
+    queues.push(visit, move)
+  }
 }
 
 pub spec fn keeps_to_depth(distances: Field<Int>, least: Field<i32>, depth: i32) -> Bool {
   every point: Waypoint { distances.at(point) == unreached or least.at(point) >= depth }
 }
 
-fn pop_nearest(edit a: Deque<Visit>, edit b: Deque<Visit>) -> Visit? {
-  if b.is_empty() or (not a.is_empty() and a[0].distance <= b[0].distance) {
-    a.pop_front()
-  } else {
-    b.pop_front()
+// From each waypoint that was reached, a move leads back toward the start.
+pub spec fn can_be_traced(distances: Field<Int>, start: Waypoint) -> Bool {
+  distances.outside == unreached and come_from(distances, start, unreached - 1)
+}
+
+// Each distance but the start's is one move more than a neighbor's, which is within `horizon`.
+spec fn come_from(distances: Field<Int>, start: Waypoint, horizon: Int) -> Bool {
+  distances.at(start) == 0 and every point: Waypoint {
+    point == start or distances.at(point) == unreached or has_origin(point, distances, horizon)
+  }
+}
+
+spec fn has_origin(point: Waypoint, distances: Field<Int>, horizon: Int) -> Bool {
+  any origin: Waypoint {
+    are_neighbors(origin, point)
+      and 0 <= distances.at(origin) <= horizon
+      and distances.at(point) == distances.at(origin) + step_length(origin, point)
   }
 }
