@@ -49,6 +49,13 @@ pub spec fn step_length(a: Waypoint, b: Waypoint) -> Int {
   if a.x == b.x or a.y == b.y { 99 } else { 70 }
 }
 
+pub spec fn route_length(route: [Waypoint]) -> Int {
+  claim result >= 0
+
+  if route.size < 2 { return 0 }
+  route_length(route[..route.size - 1]) + step_length(route[route.size - 2], route[route.size - 1])
+}
+
 // A list of waypoints that, unlike a List, can be of any length.
 pub spec data Path { points: List<Waypoint> }
 

@@ -133,11 +133,13 @@ fn Approach.passage_to(self, goal: Waypoint, distances: Field<Int>, old_before: 
   require @deepest.at(goal) > impassable
   proved require search.keeps_to_depth(distances, @least, @deepest.at(goal))
   proved require search.can_be_traced(distances, @start)
+  proved require search.none_is_shorter(distances.at(goal), @least, @start, goal, @deepest.at(goal))
 
   claim @is_right(:found(result), goal, old_before)
 
   proof none_is_deeper(self, goal, @deepest.at(goal))
   depth_cm = @deepest.at(goal)
+  proof shortest_under_the_vessel(self, goal, distances.at(goal), depth_cm)
   route = search.trace_route(distances, @start, goal)
   prove promises.keeps_depth(route, @depths, @vessel, depth_cm)
   limiting_cell = @limiting_cell(route, depth_cm)

@@ -2,7 +2,7 @@
 
 import ./footprint { Footprint }
 import ./grid { Cell, Date, Grid, Sounding, impassable }
-import ./lattice { Path, Waypoint, is_route }
+import ./lattice { Path, Waypoint, is_route, route_length }
 import ./passage { Answer, OldSurvey }
 import ./survey as surveys { Survey }
 
@@ -62,6 +62,7 @@ pub spec fn is_right(
       is_route(route, start, goal)
         and is_safe
         and is_deepest
+        and is_shortest(route_length(route), depths, vessel, start, goal, found.depth_cm)
         and names_its_limit
         and is_on_the_bar(found.limiting_cell, route, depths, vessel, found.depth_cm)
         and names_old_surveys
@@ -92,6 +93,23 @@ pub spec fn has_no_route(
 ) -> Bool {
   every path: Path {
     if is_route(path.points, start, goal) { not keeps_depth(path.points, depths, vessel, depth) }
+  }
+}
+
+// No route that keeps this depth is shorter than `length`.
+pub spec fn is_shortest(
+  length: Int,
+  depths: Grid,
+  vessel: Footprint,
+  start: Waypoint,
+  goal: Waypoint,
+  depth: Int,
+) -> Bool {
+  opaque
+  every path: Path {
+    if is_route(path.points, start, goal) and keeps_depth(path.points, depths, vessel, depth) {
+      length <= route_length(path.points)
+    }
   }
 }
 

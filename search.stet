@@ -7,7 +7,9 @@
 part proofs/distances, proofs/search
 
 import ./grid { impassable }
-import ./lattice { Field, Move, Path, Waypoint, are_neighbors, is_route, same_shape, step_length }
+import ./lattice {
+  Field, Move, Path, Waypoint, are_neighbors, is_route, route_length, same_shape, step_length,
+}
 
 data Reached { point: Waypoint, depth: i32 }
 
@@ -175,11 +177,16 @@ pub fn trace_route(distances: Field<Int>, start: Waypoint, goal: Waypoint) -> Li
   claim never panics
   claim terminates
   claim is_route(result, start, goal) and every point in result { distances.at(point) != unreached }
+  claim route_length(result) == distances.at(goal)
 
   var route: List<Waypoint> = [goal], point = goal, course = Move.left
   while point != start {
     invariant is_route(route, goal, point)
       and every passed in route { distances.at(passed) != unreached }
+
+    invariant every i in 1..route.size {
+      distances.at(route[i - 1]) == distances.at(route[i]) + step_length(route[i], route[i - 1])
+    }
 
     decreases distances.at(point)
 
@@ -193,6 +200,7 @@ pub fn trace_route(distances: Field<Int>, start: Waypoint, goal: Waypoint) -> Li
     route.push(point)
   }
 
+  proof steps_add_up(route.reversed(), distances)
   route.reversed()
 }
 
@@ -256,6 +264,7 @@ pub fn distances_from(
   claim never panics except [route_is_too_long]
   claim terminates
   claim keeps_to_depth(result, least, depth) and can_be_traced(result, start)
+  claim every goal in goals { none_is_shorter(result.at(goal), least, start, goal, depth) }
 
   var distances = lattice.filled_like(least, unreached), queues = Queues {}
   distances.set(start, 0)
@@ -268,6 +277,8 @@ pub fn distances_from(
     invariant 0 <= horizon < unreached and queues.are_sorted_from(horizon)
     invariant queues.agree_with(distances)
     invariant keeps_to_depth(distances, least, depth) and come_from(distances, start, horizon)
+    invariant are_relaxed_or_queued(distances, least, depth, queues)
+    invariant every wanted in old goals { goals.has(wanted) or distances.at(wanted) <= horizon }
     decreases total(distances) + queues.size()
 
     from = queues.pop_nearest() else break
@@ -278,6 +289,15 @@ pub fn distances_from(
     spec before = distances
     relax(from, least, depth, edit distances, edit queues)
     proof relaxing_keeps_origins(before, distances, least, depth, start, from)
+  }
+
+  // With the queues empty, every distance is final.
+  spec settled = if queues.size() == 0 { unreached } else { horizon }
+  prove are_relaxed_below(settled, distances, least, depth)
+  prove every wanted in old goals {
+    none_is_shorter(distances.at(wanted), least, start, wanted, depth)
+  } by {
+    settled_is_shortest(distances, least, start, wanted, depth, settled)
   }
 
   distances
@@ -310,8 +330,25 @@ fn relax(
   claim queues.are_sorted_from(from.distance) and queues.agree_with(distances)
   claim total(distances) + queues.size() <= total(old distances) + (old queues).size()
   claim shortcuts_come_from(from, least, depth, old distances, distances)
+  claim is_relaxed(from, least, depth, distances)
+  claim every visit: Visit {
+    if (old queues).has(visit) { queues.has(visit) }
+  }
 
-  for move in Move.all {
+  claim every point: Waypoint {
+    distances.at(point) == (old distances).at(point)
+      or queues.has(Visit { point, distance: distances.at(point) })
+  }
+
+  for done, move in Move.all {
+    invariant every to: Waypoint {
+      every i in 0..done {
+        if to.x == from.point.x + Move.all[i].across and to.y == from.point.y + Move.all[i].along {
+          least.at(to) < depth or distances.at(to) <= from.distance + step_length(from.point, to)
+        }
+      }
+    }
+
     visit = Visit { point: from.point.after(move), distance: from.distance + move.length }
     if visit.distance >= distances.at(visit.point) or least.at(visit.point) < depth { continue }
 
@@ -322,6 +359,22 @@ fn relax(
 
 pub spec fn keeps_to_depth(distances: Field<Int>, least: Field<i32>, depth: i32) -> Bool {
   every point: Waypoint { distances.at(point) == unreached or least.at(point) >= depth }
+}
+
+// If any route to `goal` is this deep, then the search reached it, and no such route is shorter.
+pub spec fn none_is_shorter(
+  distance: Int,
+  least: Field<i32>,
+  start: Waypoint,
+  goal: Waypoint,
+  depth: i32,
+) -> Bool {
+  opaque
+  every path: Path {
+    if joins(path.points, least, start, goal, depth) {
+      distance != unreached and distance <= route_length(path.points)
+    }
+  }
 }
 
 // From each waypoint that was reached, a move leads back toward the start.

@@ -1,4 +1,4 @@
-// Why the search for a short route ends, with distances that can be traced back to the start.
+// Why the search for a short route ends, with the shortest distances, which can be traced back.
 
 part of search
 
@@ -71,4 +71,98 @@ proof fn some_move_leads_back(distances: Field<Int>, start: Waypoint, point: Way
   require can_be_traced(distances, start), point != start, distances.at(point) != unreached
   claim distances.at(point) > 0
   claim any move in Move.all { leads_back(distances, point, move) }
+}
+
+// No neighbor that's deep enough would be nearer by way of `from`.
+spec fn is_relaxed(from: Visit, least: Field<i32>, depth: i32, distances: Field<Int>) -> Bool {
+  from.distance <= farthest and every to: Waypoint {
+    if are_neighbors(from.point, to) and least.at(to) >= depth {
+      distances.at(to) <= from.distance + step_length(from.point, to)
+    }
+  }
+}
+
+spec fn are_relaxed_or_queued(
+  distances: Field<Int>,
+  least: Field<i32>,
+  depth: i32,
+  queues: Queues,
+) -> Bool {
+  every point: Waypoint {
+    visit = Visit { point, distance: distances.at(point) }
+    visit.distance == unreached or queues.has(visit) or is_relaxed(visit, least, depth, distances)
+  }
+}
+
+spec fn are_relaxed_below(
+  settled: Int,
+  distances: Field<Int>,
+  least: Field<i32>,
+  depth: i32,
+) -> Bool {
+  every point: Waypoint {
+    visit = Visit { point, distance: distances.at(point) }
+    visit.distance >= settled or is_relaxed(visit, least, depth, distances)
+  }
+}
+
+proof fn settled_is_shortest(
+  distances: Field<Int>,
+  least: Field<i32>,
+  start: Waypoint,
+  goal: Waypoint,
+  depth: i32,
+  settled: Int,
+) {
+  require distances.at(start) == 0,
+    are_relaxed_below(settled, distances, least, depth),
+    distances.at(goal) <= settled <= unreached
+  claim none_is_shorter(distances.at(goal), least, start, goal, depth)
+
+  prove every path: Path {
+    if joins(path.points, least, start, goal, depth) {
+      distances.at(goal) != unreached and distances.at(goal) <= route_length(path.points)
+    }
+  } by {
+    route_is_no_shorter(path.points, distances, least, start, goal, depth, settled)
+  }
+}
+
+// Each waypoint of a route is relaxed in its turn, until the route is past the settled distances.
+proof fn route_is_no_shorter(
+  route: [Waypoint],
+  distances: Field<Int>,
+  least: Field<i32>,
+  start: Waypoint,
+  goal: Waypoint,
+  depth: i32,
+  settled: Int,
+) {
+  require distances.at(start) == 0, are_relaxed_below(settled, distances, least, depth)
+  require joins(route, least, start, goal, depth)
+  claim min(distances.at(goal), settled) <= route_length(route)
+  claim if settled == unreached { distances.at(goal) != unreached }
+
+  if route.size > 1 {
+    route_is_no_shorter(
+      route[..route.size - 1],
+      distances,
+      least,
+      start,
+      route[route.size - 2],
+      depth,
+      settled,
+    )
+  }
+}
+
+proof fn steps_add_up(route: [Waypoint], distances: Field<Int>) {
+  require route.size > 0,
+    every i in 1..route.size {
+      distances.at(route[i]) == distances.at(route[i - 1]) + step_length(route[i - 1], route[i])
+    }
+
+  claim route_length(route) == distances.at(route[route.size - 1]) - distances.at(route[0])
+
+  if route.size > 1 { steps_add_up(route[..route.size - 1], distances) }
 }

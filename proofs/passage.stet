@@ -44,3 +44,22 @@ proof fn bar_is_unavoidable(
     none_is_deeper(approach, route[i], depth)
   }
 }
+
+proof fn shortest_under_the_vessel(
+  approach: Approach,
+  goal: Waypoint,
+  distance: Int,
+  depth: Depth,
+) {
+  require search.none_is_shorter(distance, approach.least, approach.start, goal, depth)
+  claim promises.is_shortest(
+    distance, approach.depths, approach.vessel, approach.start, goal, depth,
+  )
+
+  unfold search.none_is_shorter(distance, approach.least, approach.start, goal, depth)
+  prove every path: Path {
+    if promises.keeps_depth(path.points, approach.depths, approach.vessel, depth) {
+      every point in path.points { approach.least.at(point) >= depth }
+    }
+  }
+}
