@@ -52,8 +52,14 @@ pub fn Footprint.half_chord(self, across: Size) -> Size {
 // The columns or rows from `start` up to, but not including, `end`.
 pub data Span { start: Int, end: Int }
 
+// This is far beyond any chart, and far from overflow.
+pub spec fn is_in_range(coordinate: Int) -> Bool { coordinate.abs() <= 1 << 60 }
+
 // Returns the columns or rows that are at most `distance` from a coordinate.
 pub fn span_around(coordinate: Int, distance: Size) -> Span {
+  proved require is_in_range(coordinate)
+
+  claim never panics
   claim every index: Int {
     (result.start <= index < result.end) == (gap(coordinate, index) <= distance)
   }
@@ -66,6 +72,9 @@ pub fn span_around(coordinate: Int, distance: Size) -> Span {
 
 // Returns the columns that the disc covers in one row.
 pub fn Footprint.columns_in(self, point: Waypoint, row: Int) -> Span {
+  proved require is_in_range(point.x), is_in_range(point.y), is_in_range(row)
+
+  claim never panics
   claim every column: Int {
     (result.start <= column < result.end) == @covers(point.x, point.y, column, row)
   }
@@ -80,6 +89,9 @@ pub fn Footprint.columns_in(self, point: Waypoint, row: Int) -> Span {
 // Returns the cells that the disc covers at `point`, apart from any that it covered at `previous`.
 // They're in order of row, and then of column.
 pub fn Footprint.new_cells(self, point: Waypoint, previous: Waypoint?) -> List<Cell> {
+  proved require @has_room_at(point), if previous is some(earlier) { @has_room_at(earlier) }
+
+  claim never panics
   claim every cell in result { @covers(point.x, point.y, cell.column, cell.row) }
   claim every cell: Cell {
     if @newly_covers(point, previous, cell) { result.has(cell) }
@@ -110,6 +122,17 @@ pub fn Footprint.new_cells(self, point: Waypoint, previous: Waypoint?) -> List<C
   cells
 }
 
+// The disc's center, and all that it covers here, are in columns and rows that a Cell can hold.
+pub spec fn Footprint.has_room_at(self, point: Waypoint) -> Bool {
+  0 <= point.x < 1 << 32 and 0 <= point.y < 1 << 32 and every column: Int {
+    every row: Int {
+      if @covers(point.x, point.y, column, row) {
+        0 <= min(column, row) and max(column, row) <= i32.max_value()
+      }
+    }
+  }
+}
+
 pub spec fn Footprint.newly_covers(self, point: Waypoint, previous: Waypoint?, cell: Cell) -> Bool {
   @covers(point.x, point.y, cell.column, cell.row)
     and not (previous is some(earlier) and @covers(earlier.x, earlier.y, cell.column, cell.row))
@@ -122,6 +145,11 @@ pub spec fn are_in_order(cells: [Cell]) -> Bool {
 fn push_cells(edit cells: List<Cell>, row: Int, start: Int, end: Int) {
   proved require are_in_order(cells), every cell in cells { (cell.row, cell.column) < (row, start) }
 
+  proved require if start < end {
+    0 <= min(row, start) and max(row, end - 1) <= i32.max_value()
+  }
+
+  claim never panics
   claim are_in_order(cells)
   claim every cell: Cell {
     cells.has(cell) == ((old cells).has(cell) or (cell.row == row and start <= cell.column < end))

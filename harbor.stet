@@ -6,6 +6,7 @@ import ./grid { Cell, Date, Grid, Positive, Sounding }
 import ./lattice { center_of }
 import ./passage { Answer }
 import ./promises
+import ./search
 import ./survey as surveys { Survey }
 
 // Why a chart wasn't made.
@@ -143,6 +144,8 @@ export fn Chart.sounding(self, cell: Cell) -> Sounding? {
 // Returns an answer for each berth, in order. One call for all of them is faster than one for each.
 export fn Chart.passages(self, request: Request, berths: [Cell]) -> List<Answer>
     fails RequestError {
+  claim never panics except [search.route_is_too_long]
+  claim terminates
   claim succeeds
     == (request.width_cm > 0
       and request.old_before.is_valid()

@@ -42,6 +42,7 @@ pub fn find_all(
   berths: [Cell],
   old_before: Date,
 ) -> List<Answer> {
+  claim never panics except [search.route_is_too_long]
   claim result.size == berths.size and every i, answer in result {
     promises.is_right(answer, depths, vessel, center_of(entrance), center_of(berths[i]), old_before)
   }
@@ -65,7 +66,8 @@ type Approach {
   // The depth of the deepest route from the start to each waypoint.
   deepest: Field<i32>,
 }
-  claim clearance.are_least_depths(@least, @depths, @vessel) and @least.at(@start) > impassable
+  claim clearance.are_least_depths(@least, @depths, @vessel)
+  claim @least.outside == impassable and @least.at(@start) > impassable
   claim search.bounds_routes(@deepest, @least, @start)
     and search.has_routes(@deepest, @least, @start)
 
@@ -74,6 +76,7 @@ spec fn Approach.is_right(self, answer: Answer, goal: Waypoint, old_before: Date
 }
 
 fn Approach.answers(self, goals: [Waypoint], old_before: Date) -> List<Answer> {
+  claim never panics except [search.route_is_too_long]
   claim result.size == goals.size
     and every i, answer in result { @is_right(answer, goals[i], old_before) }
 
@@ -87,6 +90,7 @@ fn Approach.answers(self, goals: [Waypoint], old_before: Date) -> List<Answer> {
     if depth_cm == impassable {
       answers[first] = @obstacle(goal)
     } else if answers[first] is not :found(_) {
+      proof start_is_as_deep(self, goal)
       @answer_all_at(depth_cm, goals, old_before, edit answers)
     }
   }
@@ -112,7 +116,9 @@ fn Approach.answer_all_at(
   edit answers: [Answer],
 ) {
   require answers.size == goals.size
+  proved require depth_cm <= @least.at(@start)
 
+  claim never panics except [search.route_is_too_long]
   claim every i, goal in goals {
     if @deepest.at(goal) == depth_cm {
       @is_right(answers[i], goal, old_before)
@@ -135,10 +141,12 @@ fn Approach.passage_to(self, goal: Waypoint, distances: Field<Int>, old_before: 
   proved require search.can_be_traced(distances, @start)
   proved require search.none_is_shorter(distances.at(goal), @least, @start, goal, @deepest.at(goal))
 
+  claim never panics
   claim @is_right(:found(result), goal, old_before)
 
   proof none_is_deeper(self, goal, @deepest.at(goal))
   depth_cm = @deepest.at(goal)
+  proof goal_is_reached(self, goal, distances.at(goal))
   proof shortest_under_the_vessel(self, goal, distances.at(goal), depth_cm)
   route = search.trace_route(distances, @start, goal)
   prove promises.keeps_depth(route, @depths, @vessel, depth_cm)
@@ -153,11 +161,17 @@ fn Approach.limiting_cell(self, route: [Waypoint], depth_cm: Depth) -> Cell {
   proved require route.size > 0, @deepest.at(route[route.size - 1]) == depth_cm
   proved require search.joins(route, @least, @start, route[route.size - 1], depth_cm)
 
+  claim never panics
   claim promises.passes_over(route, @vessel, result) and @depths.at(result)?.depth_cm == depth_cm
   claim promises.is_on_the_bar(result, route, @depths, @vessel, depth_cm)
 
   last_deeper = route.find_last_where(point => @deepest.at(point) > depth_cm)
   bar = if last_deeper is some(index) { index + 1 } else { 0 }
+
+  // The way in was deeper, so it's the water here that holds the route to its depth.
+  prove @least.at(route[bar]) == depth_cm
+  proof a_cell_has_the_depth(self, route[bar])
+  proof surveyed_water_has_room(@depths, @vessel, route[bar])
   cells = @vessel.new_cells(route[bar], none)
   first = cells.first_where(cell => @depths.at(cell)?.depth_cm == depth_cm)
     else panic("a waypoint's depth is that of a cell under it")
@@ -172,6 +186,9 @@ fn old_surveys_under(
   route: [Waypoint],
   old_before: Date,
 ) -> List<OldSurvey> {
+  proved require promises.keeps_depth(route, depths, vessel, impassable + 1)
+
+  claim never panics
   claim every survey: OldSurvey {
     result.has(survey)
       == (survey.date < old_before and promises.relies_on(route, depths, vessel, survey))
@@ -195,6 +212,8 @@ fn old_surveys_under(
       }
     }
 
+    proof surveyed_water_has_room(depths, vessel, point)
+    proof if index > 0 { surveyed_water_has_room(depths, vessel, route[index - 1]) }
     note_old_surveys(vessel.new_cells(point, route.get(index - 1)), depths, old_before, edit found)
   }
 
@@ -202,6 +221,9 @@ fn old_surveys_under(
 }
 
 fn note_old_surveys(cells: [Cell], depths: Grid, old_before: Date, edit found: Set<OldSurvey>) {
+  proved require every cell in cells { depths.at(cell) is not none }
+
+  claim never panics
   claim every cell in cells { is_noted(cell, depths, old_before, found) }
   claim every survey: OldSurvey {
     found.has(survey)

@@ -208,7 +208,7 @@ fn leads_back(distances: Field<Int>, point: Waypoint, move: Move) -> Bool {
   distances.at(point.after(move)) == distances.at(point) - move.length
 }
 
-const unreached = Int.max_value()
+pub const unreached = Int.max_value()
 
 data Visit { point: Waypoint, distance: Int }
 
@@ -307,7 +307,7 @@ pub fn distances_from(
 const farthest = unreached - 100
 
 // This would take a route of some 10^17 waypoints, which no memory holds.
-fn route_is_too_long(distance: Int) -> never {
+pub fn route_is_too_long(distance: Int) -> never {
   proved require distance > 9_000_000_000_000_000_000
 
   panic("a route's length doesn't fit in 64 bits: {distance}")

@@ -63,3 +63,38 @@ proof fn shortest_under_the_vessel(
     }
   }
 }
+
+proof fn start_is_as_deep(approach: Approach, goal: Waypoint) {
+  require approach.deepest.at(goal) > impassable
+  claim approach.deepest.at(goal) <= approach.least.at(approach.start)
+
+  unfold search.are_joined(approach.least, approach.start, goal, approach.deepest.at(goal))
+}
+
+// The first search found a route of this depth, so the second finds one too.
+proof fn goal_is_reached(approach: Approach, goal: Waypoint, distance: Int) {
+  spec depth = approach.deepest.at(goal)
+
+  require depth > impassable,
+    search.none_is_shorter(distance, approach.least, approach.start, goal, depth)
+
+  claim distance != search.unreached
+
+  unfold search.are_joined(approach.least, approach.start, goal, depth)
+  unfold search.none_is_shorter(distance, approach.least, approach.start, goal, depth)
+}
+
+proof fn a_cell_has_the_depth(approach: Approach, point: Waypoint) {
+  require approach.least.at(point) > impassable
+  claim any cell: Cell {
+    approach.vessel.covers(point.x, point.y, cell.column, cell.row)
+      and approach.depths.at(cell)?.depth_cm == approach.least.at(point)
+  }
+}
+
+proof fn surveyed_water_has_room(depths: Grid, vessel: Footprint, point: Waypoint) {
+  require promises.has_depth(point, depths, vessel, impassable + 1)
+  claim vessel.has_room_at(point)
+
+  prove vessel.covers(point.x, point.y, point.x.floor_div(2), point.y.floor_div(2))
+}
