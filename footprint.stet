@@ -155,10 +155,5 @@ fn push_cells(edit cells: List<Cell>, row: Int, start: Int, end: Int) {
     cells.has(cell) == ((old cells).has(cell) or (cell.row == row and start <= cell.column < end))
   }
 
-  for column in start..end {
-    invariant are_in_order(cells)
-      and every cell in cells { (cell.row, cell.column) < (row, column) }
-
-    cells.push(Cell { column: i32(column), row: i32(row) })
-  }
+  for column in start..end { cells.push(Cell { column: i32(column), row: i32(row) }) }
 }

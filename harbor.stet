@@ -91,7 +91,6 @@ export fn Chart.add(edit self, survey: Survey) fails SurveyError {
 
   if @refusal(survey) is some(reason) { fail reason }
   survey.lay_on(edit @depths)
-  prove every held in @surveys { held.is_heeded(@depths) }
 
   @surveys.push(survey)
 }

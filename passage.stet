@@ -144,8 +144,12 @@ fn Approach.passage_to(self, goal: Waypoint, distances: Field<Int>, old_before: 
   claim never panics
   claim @is_right(:found(result), goal, old_before)
 
-  proof none_is_deeper(self, goal, @deepest.at(goal))
   depth_cm = @deepest.at(goal)
+
+  // No route is deeper than the first search says.
+  proof none_is_deeper(self, goal, depth_cm)
+
+  // Some route has this depth, so there's one to trace.
   proof goal_is_reached(self, goal, distances.at(goal))
   proof shortest_under_the_vessel(self, goal, distances.at(goal), depth_cm)
   route = search.trace_route(distances, @start, goal)
@@ -175,7 +179,6 @@ fn Approach.limiting_cell(self, route: [Waypoint], depth_cm: Depth) -> Cell {
   cells = @vessel.new_cells(route[bar], none)
   first = cells.first_where(cell => @depths.at(cell)?.depth_cm == depth_cm)
     else panic("a waypoint's depth is that of a cell under it")
-  prove promises.is_first_under(first, route[bar], @depths, @vessel, depth_cm)
   proof bar_is_unavoidable(self, route, bar, first, depth_cm)
   first
 }

@@ -57,6 +57,7 @@ pub fn deepest_from(least: Field<i32>, start: Waypoint) -> Field<i32> {
       frontier.has(item) or has_spread(item, least, deepest)
     }
 
+    // Each depth so far is that of a real route.
     invariant same_shape(deepest, least) and has_routes(deepest, least, start)
     invariant every item: Reached {
       if frontier.has(item) { impassable < item.depth <= deepest.at(item.point) }
@@ -273,7 +274,6 @@ pub fn distances_from(
   // The distance of the latest visit. No distance up to this one will change again.
   spec var horizon = 0
   while goals.last() is some(goal) {
-    invariant same_shape(distances, least) and distances.outside == unreached
     invariant 0 <= horizon < unreached and queues.are_sorted_from(horizon)
     invariant queues.agree_with(distances)
     invariant keeps_to_depth(distances, least, depth) and come_from(distances, start, horizon)
@@ -293,7 +293,6 @@ pub fn distances_from(
 
   // With the queues empty, every distance is final.
   spec settled = if queues.size() == 0 { unreached } else { horizon }
-  prove are_relaxed_below(settled, distances, least, depth)
   prove every wanted in old goals {
     none_is_shorter(distances.at(wanted), least, start, wanted, depth)
   } by {

@@ -56,7 +56,6 @@ proof fn shortest_under_the_vessel(
     distance, approach.depths, approach.vessel, approach.start, goal, depth,
   )
 
-  unfold search.none_is_shorter(distance, approach.least, approach.start, goal, depth)
   prove every path: Path {
     if promises.keeps_depth(path.points, approach.depths, approach.vessel, depth) {
       every point in path.points { approach.least.at(point) >= depth }
@@ -67,8 +66,6 @@ proof fn shortest_under_the_vessel(
 proof fn start_is_as_deep(approach: Approach, goal: Waypoint) {
   require approach.deepest.at(goal) > impassable
   claim approach.deepest.at(goal) <= approach.least.at(approach.start)
-
-  unfold search.are_joined(approach.least, approach.start, goal, approach.deepest.at(goal))
 }
 
 // The first search found a route of this depth, so the second finds one too.
