@@ -70,6 +70,8 @@ pub fn Grid.has(self, cell: Cell) -> Bool {
 
 // A cell that's off the grid is unsurveyed.
 pub fn Grid.at(self, cell: Cell) -> Sounding? {
+  claim result == @sounding(cell.column, cell.row)
+
   if @has(cell) { @cells[cell.row][cell.column] } else { none }
 }
 
