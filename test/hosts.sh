@@ -38,3 +38,29 @@ refuses "withdraw 1" "input:2: there's no such survey"
 refuses "plan 0 0 0 2025-01-01" "input:2: the width has to be at least 1 cm"
 refuses "plan 0 0 4294967297 2025-01-01" "input:2: bad number: 4294967297"
 refuses "berth Far 0 11\nplan 0 0 100 2025-01-01" "input:3: Far is off the chart"
+refuses "plan 32 0 100 2025-01-01" "input:2: the entrance is off the chart"
+refuses "plan 0 0 100 2025-04-31" "input:2: there's no such date"
+
+printf '0 0 900\n1 0 900\n2 0 -2147483648\n' > dist/bottomless.txt
+refuses "add 1 2026-03-02 dist/bottomless.txt" "input:2: reading 3 has no real depth"
+
+# Each kind of answer reaches C as itself. The middle cell of this channel is unsurveyed.
+printf '0 0 900\n1 0 700\n3 0 900\n4 0 900\n' > dist/channel.txt
+dist/planner > dist/plan.out <<END
+chart 5 1 100
+add 1 2026-03-02 dist/channel.txt
+berth Near 1 0
+berth Unsurveyed 2 0
+berth Beyond 4 0
+plan 0 0 100 2025-01-01
+plan 0 0 101 2025-01-01
+END
+diff - dist/plan.out <<END
+Near, width 100 cm: 700 cm, limited at (1, 0) by survey 1 of 2026-03-02
+  oX#..
+Unsurveyed, width 100 cm: too little surveyed water at the berth
+Beyond, width 100 cm: no surveyed passage is wide enough
+Near, width 101 cm: too little surveyed water at the entrance
+Unsurveyed, width 101 cm: too little surveyed water at the entrance
+Beyond, width 101 cm: too little surveyed water at the entrance
+END
