@@ -16,7 +16,7 @@
 7. A refused change leaves the chart as it was.
 
 ## Other rules
-- Of the deepest routes, a shortest is returned. It holds each course for as long as that costs no distance.
+- Of the deepest routes, a shortest is returned. Followed back from the berth, it holds each course for as long as that costs no distance.
 - If several cells under a route have its depth, the limiting cell is where the route last leaves the deeper water that joins the entrance, or at the entrance if that is itself so shallow. Among the cells under the vessel there, it's the one in the lowest row, and then the lowest column.
 - A cell that the edge of the clearance width only touches isn't under the vessel.
 - No vessel, however narrow, passes between two cells that meet only at a corner.
