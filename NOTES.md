@@ -10,10 +10,11 @@
 1. A cell shows the shallowest reading of the newest survey that measured it, and no depth if none did.
 2. A vessel is never sent over water that is unsurveyed, off the chart, or shallower than the depth it was told, anywhere in its clearance width.
 3. No route to the berth is deeper than the one returned, and a berth is only called unreachable if there is no route.
-4. The limiting cell is under the route, and is exactly as deep as the passage.
+4. The limiting cell is under the route, is exactly as deep as the passage, and is never on a shoal that the route crosses only to come back into the deeper water that joins the entrance.
 5. Every old survey that governs a cell under the route is reported, and no other.
 6. Withdrawing a survey gives the same answers as if it had never been added.
 7. A refused change leaves the chart as it was.
+8. Every call finishes, and none stops the caller's program unless memory runs out.
 
 ## Other rules
 - Of the deepest routes, a shortest is returned. Followed back from the berth, it holds each course for as long as that costs no distance.

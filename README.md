@@ -88,15 +88,34 @@ On 2,000 by 2,000 cells of open water, with a vessel 100 cells wide, ten berths 
 
 ## What's proved
 
-These hold for every call that returns. promises.stet has the exact wording for an answer.
+These hold for charts of any size, after any adds and withdrawals. The claims are on the exports in harbor.stet, and promises.stet has the exact wording for an answer.
 
-- A cell shows the shallowest reading from the newest surveys that measured it, and no depth if none did.
+**The chart**
+- The depth that C reads for a cell is the shallowest reading from the newest surveys that measured it, and there's none if no survey did. Of two surveys that tie, the lower id is named. Routes are planned on the same depths.
 - After a withdrawal, the chart equals one that never had that survey. The order of adding doesn't affect any depth either.
+
+**Refusals**
 - A survey is accepted exactly when its id is new, its date is valid, and its readings are on the chart and not INT32_MIN. A refused one changes nothing.
+- A request is answered exactly when its width is positive, its date is valid, and its entrance and berths are on the chart.
+- A date is valid exactly when it's a day of the Gregorian calendar in the years 0 to 9999.
+- A refusal gives a true reason, and its index is that of the first reading or berth with that fault. If the input has several faults, which of them is named isn't promised.
+
+**Passages**
 - A route joins the entrance to the berth. Every cell in its clearance width, at the waypoints and between them, is surveyed and at least as deep as the passage.
-- No route through centers and corners is deeper. An end is called blocked only if the vessel doesn't fit there, and a berth unreachable only if there's no such route.
-- The old surveys are exactly those from before the given date that govern a cell in the clearance width.
+- No route is deeper, and none that's as deep is shorter. An end is called blocked only if the vessel doesn't fit there, and a berth unreachable only if there's no route.
+- The limiting cell has exactly the passage's depth, and is under the vessel where the route last leaves the deeper water that joins the entrance, or at the entrance if that is itself so shallow. So no deeper way around rejoins the route from there on. Of equal cells under the vessel there, it has the lowest row, and then the lowest column.
+- The old surveys are exactly those from before the given date that govern a cell in the clearance width. Each is listed once, oldest first, and then by id.
 
-**Checked on every call:** that a route is found at the depth that the search worked out, and that the limiting cell is under it and has exactly that depth. If a bug broke either, the call would stop as it does when memory runs out, and give no answer.
+**Every call finishes, and doesn't stop the caller's program,** given enough memory. The one check left to run time that could stop it is that a route's length fits in 64 bits. Failing it would take some 10^17 waypoints.
 
-**Only tested:** that calls finish and don't stop, that the route is the shortest of the deepest, which of several equal shoals is named, the order of the old surveys, which reason a refusal gives, which dates are valid, the waypoint at a cell's center, and the C interface and the planner. Answers in random harbors are compared with a slow model, and test/hosts.sh runs the C tests in hosts/c/.
+### Where the proofs stop
+- Routes are compared only with others through centers and corners. In their lengths, half a cell's diagonal counts as 70/99 of a cell.
+- Dredging the limiting cell may not be enough, since cells beside it, or a later shoal, can be just as shallow.
+- Nothing is proved about how much time or memory a call takes. The figures above were measured.
+- The proofs are of the Stet code. They assume that C passes valid pointers and sizes, and keeps to the rule on threads.
+
+### Only tested
+- Which of several equally short routes is returned, and that a berth gets the same one alone as with other berths.
+- The C interface, threads that share a chart, and the planner. test/hosts.sh runs the programs in hosts/c/, one of them on 2,000 by 2,000 cells.
+
+In case a claim itself is wrong, answers are also compared with two slow models. tests/histories.tests adds and withdraws random surveys in harbors of up to 28 by 28 or 130 by 6 cells, with six sizes of cell, and checks every cell and every part of each answer. passage.tests sweeps a vessel between its waypoints, on grids of up to 9 by 9.
