@@ -1,10 +1,10 @@
 import random
-import ./grid { Cell, Date, Sounding }
+import ./grid { Cell, Date, Grid, Sounding }
 import ./lattice { Waypoint }
 import ./model
 
 fn expect_to_match_the_model(depths: Grid, width_cm: Int) {
-  least = least_depths(depths, Footprint(width_cm, model.cell_cm))
+  least = least_depths(Bed(depths), Footprint(width_cm, model.cell_cm))
   for y in 0..=2 * depths.rows {
     for x in y % 2..=2 * depths.columns by 2 {
       expected = model.shallowest(depths, model.cells_under(depths, width_cm, F64(x), F64(y)))

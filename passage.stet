@@ -2,6 +2,7 @@
 
 part proofs/passage
 
+import ./bed as beds { Bed }
 import ./clearance
 import ./footprint { Footprint }
 import ./grid { Cell, Date, Depth, Grid, impassable }
@@ -47,18 +48,20 @@ pub fn find_all(
     promises.is_right(answer, depths, vessel, center_of(entrance), center_of(berths[i]), old_before)
   }
 
-  least = clearance.least_depths(depths, vessel)
+  bed = Bed(depths)
+  least = clearance.least_depths(bed, vessel)
   start = center_of(entrance)
   if least.at(start) == impassable { return berths.map(_ => Answer.entrance_blocked) }
 
   deepest = search.deepest_from(least, start)
-  approach = Approach { depths, vessel, start, least, deepest }
+  approach = Approach { depths, bed, vessel, start, least, deepest }
   approach.answers(berths.map(center_of), old_before)
 }
 
 // The work that all of a request's berths share.
 type Approach {
   depths: read Grid,
+  bed: Bed,
   vessel: Footprint,
   start: Waypoint,
   // The least depth under the vessel at each waypoint.
@@ -66,7 +69,7 @@ type Approach {
   // The depth of the deepest route from the start to each waypoint.
   deepest: Field<i32>,
 }
-  claim clearance.are_least_depths(@least, @depths, @vessel)
+  claim @bed.is_copy_of(@depths) and clearance.are_least_depths(@least, @bed, @vessel)
   claim @least.outside == impassable and @least.at(@start) > impassable
   claim search.bounds_routes(@deepest, @least, @start)
     and search.has_routes(@deepest, @least, @start)
