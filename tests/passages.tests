@@ -96,6 +96,30 @@ test "a shoal that could be avoided isn't named, though the route crosses it jus
   expect found.route.all(point => point.y == 1) and found.limiting_cell == at(4, 0)
 }
 
+test "a rock on a shortcut isn't named, when deeper water leads around it to the real limit" {
+  chart = chart_of([
+    "9595",
+    "9..9",
+    "9999",
+  ])
+  found = find(chart, at(0, 0), at(3, 0), 100)
+  expect found.route.all(point => point.y == 1)
+  expect found.limiting_cell == at(3, 0)
+}
+
+test "a rock that a wide vessel could avoid isn't named, though it's still over it at the gate" {
+  chart = chart_of([
+    "999999.999",
+    "999999.999",
+    "999999.999",
+    "9995999999",
+    "9999995999",
+    "9999999999",
+    "9999999999",
+  ])
+  expect find(chart, at(2, 1), at(8, 4), 300).limiting_cell == at(6, 4)
+}
+
 test "of two bars the one nearer to the entrance is named, even under the entrance itself" {
   expect find(chart_of(["95959"]), at(0, 0), at(4, 0), 100).limiting_cell == at(1, 0)
   expect find(chart_of(["95959"]), at(4, 0), at(0, 0), 100).limiting_cell == at(3, 0)
