@@ -170,7 +170,7 @@ fn Approach.limiting_cell(self, route: [Waypoint], depth_cm: Depth) -> Cell {
 
   claim never panics
   claim promises.passes_over(route, @vessel, result) and @depths.at(result)?.depth_cm == depth_cm
-  claim promises.is_on_the_bar(result, route, @depths, @vessel, depth_cm)
+  claim promises.is_limiting(result, route, @depths, @vessel, depth_cm)
 
   last_deeper = route.find_last_where(point => @deepest.at(point) > depth_cm)
   bar = if last_deeper is some(index) { index + 1 } else { 0 }
@@ -180,10 +180,8 @@ fn Approach.limiting_cell(self, route: [Waypoint], depth_cm: Depth) -> Cell {
   proof a_cell_has_the_depth(self, route[bar])
   proof surveyed_water_has_room(@depths, @vessel, route[bar])
   cells = @vessel.new_cells(route[bar], none)
-  first = cells.first_where(cell => @depths.at(cell)?.depth_cm == depth_cm)
+  cells.first_where(cell => @depths.at(cell)?.depth_cm == depth_cm)
     else panic("a waypoint's depth is that of a cell under it")
-  proof bar_is_unavoidable(self, route, bar, first, depth_cm)
-  first
 }
 
 fn old_surveys_under(

@@ -64,7 +64,7 @@ pub spec fn is_right(
         and is_deepest
         and is_shortest(route_length(route), depths, vessel, start, goal, found.depth_cm)
         and names_its_limit
-        and is_on_the_bar(found.limiting_cell, route, depths, vessel, found.depth_cm)
+        and is_limiting(found.limiting_cell, route, depths, vessel, found.depth_cm)
         and names_old_surveys
         and are_in_order(found.old_surveys)
     }
@@ -113,10 +113,9 @@ pub spec fn is_shortest(
   }
 }
 
-// The cell is under the vessel where the route last leaves deeper water. So it's on a shoal that
-// can't be gone around: a deeper route gets as far as the waypoint before, and none gets to this
-// waypoint or to any later one.
-pub spec fn is_on_the_bar(
+// Of the route's shallowest cells, this is the first that has to be dredged. Dredging it and the
+// later ones opens a deeper route, and dredging only the later ones doesn't.
+pub spec fn is_limiting(
   cell: Cell,
   route: [Waypoint],
   depths: Grid,
@@ -124,29 +123,76 @@ pub spec fn is_on_the_bar(
   depth: Int,
 ) -> Bool {
   opaque
-  any bar in 0..route.size {
-    (bar == 0 or not has_no_route(depths, vessel, route[0], route[bar - 1], depth + 1))
-      and (every i in bar..route.size {
-        has_no_route(depths, vessel, route[0], route[i], depth + 1)
-      })
-      and is_first_under(cell, route[bar], depths, vessel, depth)
+  any cells: List<Cell> {
+    are_shallowest(cells, route, depths, vessel, depth) and any i in 0..cells.size {
+      cells[i] == cell
+        and dredging_deepens(cells, i, route, depths, vessel, depth)
+        and not dredging_deepens(cells, i + 1, route, depths, vessel, depth)
+    }
   }
 }
 
-// Of the cells with this depth under the vessel, it has the lowest row, and then the lowest column.
-pub spec fn is_first_under(
-  cell: Cell,
+// These are the cells under the route that have this depth, in the order that the vessel meets
+// them.
+pub spec fn are_shallowest(
+  cells: [Cell],
+  route: [Waypoint],
+  depths: Grid,
+  vessel: Footprint,
+  depth: Int,
+) -> Bool {
+  opaque
+  cells.strictly_sorted((a, b) => is_met_before(a, b, route, vessel)) and every cell: Cell {
+    cells.has(cell) == (passes_over(route, vessel, cell) and depths.at(cell)?.depth_cm == depth)
+  }
+}
+
+// Cells that come under the vessel together are in order of row, and then of column.
+pub spec fn is_met_before(a: Cell, b: Cell, route: [Waypoint], vessel: Footprint) -> Bool {
+  (steps_to(a, route, vessel), a.row, a.column) < (steps_to(b, route, vessel), b.row, b.column)
+}
+
+pub spec fn steps_to(cell: Cell, route: [Waypoint], vessel: Footprint) -> Int {
+  route.find_where(point => vessel.covers(point.x, point.y, cell.column, cell.row)) else route.size
+}
+
+// If the cells from index `first` on were dredged, a deeper route would join this one's ends.
+pub spec fn dredging_deepens(
+  cells: [Cell],
+  first: Int,
+  route: [Waypoint],
+  depths: Grid,
+  vessel: Footprint,
+  depth: Int,
+) -> Bool {
+  opaque
+  route.size > 0 and any path: Path {
+    is_route(path.points, route[0], route[route.size - 1])
+      and every point in path.points { dredging_clears(cells, first, point, depths, vessel, depth) }
+  }
+}
+
+// Each cell under the vessel is deeper than `depth` already, or is one of those to be dredged.
+pub spec fn dredging_clears(
+  cells: [Cell],
+  first: Int,
   point: Waypoint,
   depths: Grid,
   vessel: Footprint,
   depth: Int,
 ) -> Bool {
-  vessel.covers(point.x, point.y, cell.column, cell.row) and every other: Cell {
-    if vessel.covers(point.x, point.y, other.column, other.row)
-        and depths.at(other)?.depth_cm == depth {
-      (cell.row, cell.column) <= (other.row, other.column)
+  opaque
+  every column: Int {
+    every row: Int {
+      if vessel.covers(point.x, point.y, column, row) {
+        depths.depth(column, row) > depth or is_listed_from(cells, first, column, row)
+      }
     }
   }
+}
+
+pub spec fn is_listed_from(cells: [Cell], first: Int, column: Int, row: Int) -> Bool {
+  any i, cell in cells { i >= first and cell.column == column and cell.row == row }
 }
 
 pub spec fn passes_over(route: [Waypoint], vessel: Footprint, cell: Cell) -> Bool {

@@ -19,32 +19,6 @@ proof fn none_is_deeper(approach: Approach, goal: Waypoint, depth: Int) {
   }
 }
 
-proof fn one_is_deeper(approach: Approach, goal: Waypoint, depth: Int) {
-  require impassable <= depth < approach.deepest.at(goal)
-  claim not approach.has_no_route(goal, depth + 1)
-
-  unfold search.are_joined(approach.least, approach.start, goal, approach.deepest.at(goal))
-}
-
-proof fn bar_is_unavoidable(
-  approach: Approach,
-  route: [Waypoint],
-  bar: Size,
-  cell: Cell,
-  depth: Depth,
-) {
-  require bar < route.size, route[0] == approach.start
-  require bar == 0 or approach.deepest.at(route[bar - 1]) > depth
-  require every i in bar..route.size { approach.deepest.at(route[i]) <= depth }
-  require promises.is_first_under(cell, route[bar], approach.depths, approach.vessel, depth)
-  claim promises.is_on_the_bar(cell, route, approach.depths, approach.vessel, depth)
-
-  if bar > 0 { one_is_deeper(approach, route[bar - 1], depth) }
-  prove every i in bar..route.size { approach.has_no_route(route[i], depth + 1) } by {
-    none_is_deeper(approach, route[i], depth)
-  }
-}
-
 proof fn shortest_under_the_vessel(
   approach: Approach,
   goal: Waypoint,

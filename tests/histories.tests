@@ -111,16 +111,21 @@ fn Plan.expect_shortest(self, route: [Point], depth: Int) {
 }
 
 fn Plan.expect_limit(self, route: [Point], found: Passage) {
-  deeper_water = plain.distances(@depths, @start, found.depth_cm + 1)
-  expect not deeper_water.has(route[route.size - 1])
+  goal = route[route.size - 1]
+  expect not plain.distances(@depths, @start, found.depth_cm + 1).has(goal)
 
-  var bar = 0
-  for i, point in route {
-    if deeper_water.has(point) { bar = i + 1 }
-  }
+  under = Set.of(route.flat_map(point => @waters.under(point))).keys()
+  shallowest = under.filter(cell => @waters.shown[cell].depth_cm == found.depth_cm)
+  index = shallowest.find(found.limiting_cell) else panic("the cell isn't one of the shallowest")
+  expect @dredging_deepens(shallowest[index..], goal, found.depth_cm)
+  expect not @dredging_deepens(shallowest[index + 1..], goal, found.depth_cm)
+}
 
-  shoal = @waters.under(route[bar]).filter(cell => @waters.shown[cell].depth_cm == found.depth_cm)
-  expect shoal.first() == found.limiting_cell
+// Takes a centimeter off each of these cells, and looks for a route that's deeper than `depth`.
+fn Plan.dredging_deepens(self, cells: [Cell], goal: Point, depth: Int) -> Bool {
+  var dredged = copy @waters
+  for cell in cells { dredged.shown[cell].depth_cm += 1 }
+  plain.distances(dredged.depths(), @start, depth + 1).has(goal)
 }
 
 fn Plan.expect_old_surveys(self, route: [Point], listed: [OldSurvey]) {
