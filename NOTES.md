@@ -10,7 +10,7 @@
 1. A cell shows the shallowest reading of the newest survey that measured it, and no depth if none did.
 2. A vessel is never sent over water that is unsurveyed, off the chart, or shallower than the depth it was told, anywhere in its clearance width.
 3. No route to the berth is deeper than the one returned, and a berth is only called unreachable if there is no route.
-4. The limiting cell is under the route, is exactly as deep as the passage, and is never on a shoal that the route crosses only to come back into the deeper water that joins the entrance.
+4. The limiting cell is under the route, is exactly as deep as the passage, and is never a cell that limits nothing: dredging it and the route's later cells of that depth deepens the passage, and dredging only the later ones doesn't.
 5. Every old survey that governs a cell under the route is reported, and no other.
 6. Withdrawing a survey gives the same answers as if it had never been added.
 7. A refused change leaves the chart as it was.
@@ -18,7 +18,7 @@
 
 ## Other rules
 - Of the deepest routes, a shortest is returned. Followed back from the berth, it holds each course for as long as that costs no distance.
-- If several cells under a route have its depth, the limiting cell is where the route last leaves the deeper water that joins the entrance, or at the entrance if that is itself so shallow. Among the cells under the vessel there, it's the one in the lowest row, and then the lowest column.
+- In rule 4, cells are in the order that they first come under the vessel. Those that do so together are in order of row, and then of column.
 - A cell that the edge of the clearance width only touches isn't under the vessel.
 - No vessel, however narrow, passes between two cells that meet only at a corner.
 - A survey may have no readings, and a withdrawn survey's id may be used again.

@@ -103,7 +103,7 @@ These hold for charts of any size, after any adds and withdrawals. The claims ar
 **Passages**
 - A route joins the entrance to the berth. Every cell in its clearance width, at the waypoints and between them, is surveyed and at least as deep as the passage.
 - No route is deeper, and none that's as deep is shorter. An end is called blocked only if the vessel doesn't fit there, and a berth unreachable only if there's no route.
-- The limiting cell has exactly the passage's depth, and is under the vessel where the route last leaves the deeper water that joins the entrance, or at the entrance if that is itself so shallow. So no deeper way around rejoins the route from there on. Of equal cells under the vessel there, it has the lowest row, and then the lowest column.
+- The limiting cell is in the clearance width, and has exactly the passage's depth. If several cells there do, it's the first along the route that has to be dredged: dredging it and the later ones opens a deeper route, and dredging only the later ones doesn't. Cells that the vessel meets together count in order of row, and then of column.
 - The old surveys are exactly those from before the given date that govern a cell in the clearance width. Each is listed once, oldest first, and then by id.
 
 **Every call finishes, and doesn't stop the caller's program,** given enough memory. The one check left to run time that could stop it is that a route's length fits in 64 bits. Failing it would take some 10^17 waypoints.

@@ -1,6 +1,6 @@
 // A harbor's depths as plain numbers, which let loops use vector instructions.
 
-import ./grid { Grid, Positive, impassable }
+import ./grid { Cell, Grid, Positive, impassable }
 
 // Each cell's depth, by row and then column. An unsurveyed cell is `impassable`.
 pub type Bed {
@@ -25,4 +25,41 @@ pub spec fn Bed.is_copy_of(self, depths: Grid) -> Bool {
   every column: Int {
     every row: Int { @depth(column, row) == depths.depth(column, row) }
   }
+}
+
+pub spec fn Bed.has(self, cell: Cell) -> Bool {
+  0 <= cell.column < @columns and 0 <= cell.row < @rows
+}
+
+// Returns a bed that's as deep as can be where this one is deeper than `depth`, and else
+// impassable.
+pub fn Bed.deeper_than(self, depth: i32) -> Bed {
+  claim result.columns == @columns and result.rows == @rows
+  claim every column: Int {
+    every row: Int {
+      result.depth(column, row)
+        == if @depth(column, row) > depth { i32.max_value() } else { impassable }
+    }
+  }
+
+  cells =
+    @cells.map(line => line.map(held => if held > depth { i32.max_value() } else { impassable }))
+  Bed { columns: @columns, rows: @rows, cells }
+}
+
+// Makes a cell at least this deep.
+pub fn Bed.deepen(edit self, cell: Cell, depth: i32) {
+  proved require @has(cell)
+
+  claim @columns == old @columns and @rows == old @rows
+  claim every column: Int {
+    every row: Int {
+      before = (old self).depth(column, row)
+      @depth(column, row)
+        == if cell.column == column and cell.row == row { max(before, depth) } else { before }
+    }
+  }
+
+  edit held = @cells[cell.row][cell.column]
+  held = max(held, depth)
 }

@@ -9,6 +9,7 @@ import ./grid { Cell, Date, Depth, Grid, impassable }
 import ./lattice { Field, Path, Waypoint, center_of, is_route }
 import ./promises
 import ./search
+import ./shoal { Crossing }
 
 // A survey from before the request's `old_before`.
 pub data OldSurvey { date: Date, id: Int }
@@ -17,7 +18,8 @@ pub OldSurvey is Ordered
 pub data Passage {
   // The least depth anywhere in the clearance width. No route to the berth is deeper.
   depth_cm: i32,
-  // A cell in the clearance width that has exactly that depth, on a shoal that can't be avoided.
+  // Of the cells in the clearance width that have exactly that depth, the first that has to be
+  // dredged. Dredging it and the later ones deepens the passage, and only the later ones doesn't.
   limiting_cell: Cell,
   // From the center of the entrance's cell to the center of the berth's, in steps of at most a
   // cell.
@@ -157,31 +159,10 @@ fn Approach.passage_to(self, goal: Waypoint, distances: Field<Int>, old_before: 
   proof shortest_under_the_vessel(self, goal, distances.at(goal), depth_cm)
   route = search.trace_route(distances, @start, goal)
   prove promises.keeps_depth(route, @depths, @vessel, depth_cm)
-  limiting_cell = @limiting_cell(route, depth_cm)
+  crossing = Crossing { depths: @depths, bed: @bed, vessel: @vessel, route, depth_cm }
+  limiting_cell = crossing.limiting_cell()
   old_surveys = old_surveys_under(@depths, @vessel, route, old_before)
   Passage { depth_cm, limiting_cell, route, old_surveys }
-}
-
-// The route may cut across a shoal that it could have gone around, if an equally shallow one bars
-// the way later. So this looks where it leaves for good the deeper water that joins the entrance.
-fn Approach.limiting_cell(self, route: [Waypoint], depth_cm: Depth) -> Cell {
-  proved require route.size > 0, @deepest.at(route[route.size - 1]) == depth_cm
-  proved require search.joins(route, @least, @start, route[route.size - 1], depth_cm)
-
-  claim never panics
-  claim promises.passes_over(route, @vessel, result) and @depths.at(result)?.depth_cm == depth_cm
-  claim promises.is_limiting(result, route, @depths, @vessel, depth_cm)
-
-  last_deeper = route.find_last_where(point => @deepest.at(point) > depth_cm)
-  bar = if last_deeper is some(index) { index + 1 } else { 0 }
-
-  // The way in was deeper, so it's the water here that holds the route to its depth.
-  prove @least.at(route[bar]) == depth_cm
-  proof a_cell_has_the_depth(self, route[bar])
-  proof surveyed_water_has_room(@depths, @vessel, route[bar])
-  cells = @vessel.new_cells(route[bar], none)
-  cells.first_where(cell => @depths.at(cell)?.depth_cm == depth_cm)
-    else panic("a waypoint's depth is that of a cell under it")
 }
 
 fn old_surveys_under(

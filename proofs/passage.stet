@@ -55,15 +55,7 @@ proof fn goal_is_reached(approach: Approach, goal: Waypoint, distance: Int) {
   unfold search.none_is_shorter(distance, approach.least, approach.start, goal, depth)
 }
 
-proof fn a_cell_has_the_depth(approach: Approach, point: Waypoint) {
-  require approach.least.at(point) > impassable
-  claim any cell: Cell {
-    approach.vessel.covers(point.x, point.y, cell.column, cell.row)
-      and approach.depths.at(cell)?.depth_cm == approach.least.at(point)
-  }
-}
-
-proof fn surveyed_water_has_room(depths: Grid, vessel: Footprint, point: Waypoint) {
+pub proof fn surveyed_water_has_room(depths: Grid, vessel: Footprint, point: Waypoint) {
   require promises.has_depth(point, depths, vessel, impassable + 1)
   claim vessel.has_room_at(point)
 

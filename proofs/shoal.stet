@@ -1,0 +1,127 @@
+// Why a search over ranks finds the first cell that has to be dredged.
+
+part of shoal
+
+spec fn Crossing.steps_to(self, cell: Cell) -> Int { promises.steps_to(cell, @route, @vessel) }
+
+spec fn Crossing.are_in_order(self, cells: [Cell]) -> Bool {
+  cells.strictly_sorted((a, b) => promises.is_met_before(a, b, @route, @vessel))
+}
+
+spec fn Crossing.dredging_deepens(self, cells: [Cell], first: Int) -> Bool {
+  promises.dredging_deepens(cells, first, @route, @depths, @vessel, @depth_cm)
+}
+
+spec fn Crossing.dredging_clears(self, cells: [Cell], first: Int, point: Waypoint) -> Bool {
+  promises.dredging_clears(cells, first, point, @depths, @vessel, @depth_cm)
+}
+
+// A cell's rank says how many cells can be spared, from `first` on, and still leave it deep enough.
+spec fn Crossing.are_ranks(self, ranks: Bed, cells: [Cell], first: Int) -> Bool {
+  every column: Int {
+    every row: Int {
+      every from in first..=first + top_rank {
+        (ranks.depth(column, row) >= from - first)
+          == (@depths.depth(column, row) > @depth_cm
+            or promises.is_listed_from(cells, from, column, row))
+      }
+    }
+  }
+}
+
+// The same, for all the cells under the vessel at each waypoint.
+spec fn Crossing.are_least_ranks(self, least: Field<i32>, cells: [Cell], first: Int) -> Bool {
+  every point: Waypoint {
+    every from in first..=first + top_rank {
+      (least.at(point) >= from - first) == @dredging_clears(cells, from, point)
+    }
+  }
+}
+
+proof fn ranks_under_the_vessel(
+  crossing: Crossing,
+  cells: [Cell],
+  first: Size,
+  ranks: Bed,
+  least: Field<i32>,
+) {
+  require crossing.are_ranks(ranks, cells, first),
+    clearance.are_least_depths(least, ranks, crossing.vessel)
+  claim crossing.are_least_ranks(least, cells, first)
+}
+
+proof fn best_rank_is_spared(
+  crossing: Crossing,
+  cells: [Cell],
+  first: Size,
+  least: Field<i32>,
+  best: Field<i32>,
+) {
+  require crossing.route.size > 0
+
+  spec start = crossing.route[0]
+  spec goal = crossing.route[crossing.route.size - 1]
+  spec rank = best.at(goal)
+
+  require crossing.are_least_ranks(least, cells, first), crossing.dredging_deepens(cells, first)
+  require search.bounds_routes(best, least, start), search.has_routes(best, least, start)
+
+  claim rank >= 0 and crossing.dredging_deepens(cells, first + rank)
+  claim rank == top_rank or not crossing.dredging_deepens(cells, first + rank + 1)
+
+  prove every path: Path {
+    if is_route(path.points, start, goal) {
+      any point in path.points { least.at(point) <= rank }
+    }
+  } by {
+    search.no_route_is_deeper(best, least, path.points, start, goal)
+  }
+
+  prove rank >= 0
+  unfold search.are_joined(least, start, goal, rank)
+}
+
+proof fn dredging_all_deepens(crossing: Crossing, cells: [Cell]) {
+  require crossing.is_deepest()
+  require promises.are_shallowest(
+    cells, crossing.route, crossing.depths, crossing.vessel, crossing.depth_cm,
+  )
+  claim crossing.dredging_deepens(cells, 0)
+
+  path = Path { points: crossing.route }
+  prove every point in path.points { crossing.dredging_clears(cells, 0, point) } by {
+    prove every column: Int {
+      every row: Int {
+        if crossing.vessel.covers(point.x, point.y, column, row)
+            and crossing.depths.depth(column, row) == crossing.depth_cm {
+          promises.is_listed_from(cells, 0, column, row)
+        }
+      }
+    } by {
+      prove cells.has(Cell { column: i32(column), row: i32(row) })
+    }
+  }
+
+  prove is_route(path.points, crossing.route[0], crossing.route[crossing.route.size - 1])
+}
+
+proof fn dredging_none_does_not(crossing: Crossing, cells: [Cell], first: Int) {
+  require crossing.is_deepest(), first >= cells.size
+  claim not crossing.dredging_deepens(cells, first)
+}
+
+proof fn first_to_dredge_is_limiting(crossing: Crossing, cells: List<Cell>, first: Size) {
+  require promises.are_shallowest(
+    cells, crossing.route, crossing.depths, crossing.vessel, crossing.depth_cm,
+  )
+  require first < cells.size,
+    crossing.dredging_deepens(cells, first),
+    not crossing.dredging_deepens(cells, first + 1)
+  claim promises.is_limiting(
+    cells[first],
+    crossing.route,
+    crossing.depths,
+    crossing.vessel,
+    crossing.depth_cm,
+  )
+}

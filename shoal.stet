@@ -1,0 +1,154 @@
+// Finds the cell that limits a passage.
+//
+// Several cells under a route often have its depth, and some of them limit nothing: once one shoal
+// has set the depth, the shortest route crosses any other that's no shallower. So this works out
+// what dredging them would do.
+
+part proofs/shoal
+
+import ./bed as beds { Bed }
+import ./clearance
+import ./footprint { Footprint }
+import ./grid { Cell, Depth, Grid, impassable }
+import ./lattice { Field, Path, Waypoint, is_route }
+import ./passage
+import ./promises
+import ./search
+
+// A deepest route, and the water that it crosses.
+pub data Crossing {
+  depths: read Grid,
+  bed: read Bed,
+  vessel: Footprint,
+  route: [Waypoint],
+  depth_cm: Depth,
+}
+
+pub spec fn Crossing.is_deepest(self) -> Bool {
+  @bed.is_copy_of(@depths)
+    and @route.size > 0
+    and is_route(@route, @route[0], @route[@route.size - 1])
+    and promises.keeps_depth(@route, @depths, @vessel, @depth_cm)
+    and promises.has_no_route(@depths, @vessel, @route[0], @route[@route.size - 1], @depth_cm + 1)
+}
+
+pub fn Crossing.limiting_cell(self) -> Cell {
+  proved require @is_deepest()
+
+  claim never panics
+  claim terminates
+  claim promises.passes_over(@route, @vessel, result) and @depths.at(result)?.depth_cm == @depth_cm
+  claim promises.is_limiting(result, @route, @depths, @vessel, @depth_cm)
+
+  cells = @shallowest_cells()
+  proof dredging_all_deepens(self, cells)
+  proof dredging_none_does_not(self, cells, cells.size)
+
+  // One pass is enough, unless there are more cells than ranks.
+  var first = 0
+  while first < cells.size - 1 {
+    invariant 0 <= first < cells.size and @dredging_deepens(cells, first)
+    decreases cells.size - first
+
+    spared = @count_spared(cells, first)
+    first += spared
+    proof if first >= cells.size { dredging_none_does_not(self, cells, first) }
+    if spared < top_rank { break }
+  }
+
+  proof first_to_dredge_is_limiting(self, cells, first)
+  cells[first]
+}
+
+fn Crossing.shallowest_cells(self) -> List<Cell> {
+  proved require promises.keeps_depth(@route, @depths, @vessel, impassable + 1)
+
+  claim never panics
+  claim promises.are_shallowest(result, @route, @depths, @vessel, @depth_cm)
+
+  var found = Set<Cell>()
+  for index, point in @route {
+    invariant @are_in_order(found.keys())
+    invariant every cell: Cell {
+      found.has(cell) == (@steps_to(cell) < index and @depths.at(cell)?.depth_cm == @depth_cm)
+    }
+
+    proof passage.surveyed_water_has_room(@depths, @vessel, point)
+    proof if index > 0 {
+      passage.surveyed_water_has_room(@depths, @vessel, @route[index - 1])
+    }
+
+    @note_shallowest(@vessel.new_cells(point, @route.get(index - 1)), index, edit found)
+  }
+
+  found.keys()
+}
+
+fn Crossing.note_shallowest(self, cells: [Cell], steps: Int, edit found: Set<Cell>) {
+  proved require footprint.are_in_order(cells), @are_in_order(found.keys())
+  proved require every cell in cells { @steps_to(cell) <= steps }
+  proved require every cell: Cell {
+    if @steps_to(cell) == steps { cells.has(cell) }
+  }
+
+  proved require every cell: Cell {
+    found.has(cell) == (@steps_to(cell) < steps and @depths.at(cell)?.depth_cm == @depth_cm)
+  }
+
+  claim never panics
+  claim @are_in_order(found.keys())
+  claim every cell: Cell {
+    found.has(cell) == (@steps_to(cell) <= steps and @depths.at(cell)?.depth_cm == @depth_cm)
+  }
+
+  for done, cell in cells {
+    invariant @are_in_order(found.keys())
+    invariant every other: Cell {
+      found.has(other)
+        == ((old found).has(other)
+          or (cells[..done].has(other) and @depths.at(other)?.depth_cm == @depth_cm))
+    }
+
+    if @depths.at(cell)?.depth_cm == @depth_cm { found.add(cell) }
+  }
+}
+
+const top_rank = i32.max_value()
+
+// Returns how many cells, from `first` on, can be left as they are if the rest are dredged.
+//
+// One search tries every count. It runs on a bed where each of these cells has its rank in place of
+// a depth, so the deepest route there is the one that keeps clear of the most cells at the front.
+fn Crossing.count_spared(self, cells: [Cell], first: Size) -> i32 {
+  proved require @bed.is_copy_of(@depths), @dredging_deepens(cells, first), @route.size > 0
+  proved require every cell in cells { @bed.has(cell) }
+
+  claim never panics
+  claim result >= 0 and @dredging_deepens(cells, first + result)
+  claim result == top_rank or not @dredging_deepens(cells, first + result + 1)
+
+  ranks = @ranked_bed(cells, first)
+  least = clearance.least_depths(ranks, @vessel)
+  proof ranks_under_the_vessel(self, cells, first, ranks, least)
+  best = search.deepest_from(least, @route[0])
+  proof best_rank_is_spared(self, cells, first, least, best)
+  best.at(@route[@route.size - 1])
+}
+
+// Deeper water has the top rank, and a cell that won't be dredged is impassable.
+fn Crossing.ranked_bed(self, cells: [Cell], first: Size) -> Bed {
+  proved require @bed.is_copy_of(@depths), every cell in cells { @bed.has(cell) }
+
+  claim never panics
+  claim @are_ranks(result, cells, first)
+
+  var ranks = @bed.deeper_than(@depth_cm)
+  for index, cell in cells {
+    invariant ranks.columns == @bed.columns and ranks.rows == @bed.rows
+    invariant @are_ranks(ranks, cells[..index], first)
+
+    if index >= first { ranks.deepen(cell, i32(min(index - first, top_rank))) }
+  }
+
+  ranks
+}
