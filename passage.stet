@@ -9,7 +9,7 @@ import ./grid { Cell, Date, Depth, Grid, impassable }
 import ./lattice { Field, Path, Waypoint, center_of, is_route }
 import ./promises
 import ./search
-import ./shoal { Crossing }
+import ./shoal { Crossing, Trial }
 
 // A survey from before the request's `old_before`.
 pub data OldSurvey { date: Date, id: Int }
@@ -134,20 +134,31 @@ fn Approach.answer_all_at(
 
   alike = goals.filter(goal => @deepest.at(goal) == depth_cm)
   distances = search.distances_from(@least, @start, depth_cm, alike)
+  var trial: Trial? = none
   for index, goal in goals {
+    invariant shoal.is_trial_of(trial, @depths, @vessel, @start, depth_cm)
+
     if @deepest.at(goal) != depth_cm { continue }
-    answers[index] = :found(@passage_to(goal, distances, old_before))
+    answers[index] = :found(@passage_to(goal, distances, old_before, edit trial))
   }
 }
 
-fn Approach.passage_to(self, goal: Waypoint, distances: Field<Int>, old_before: Date) -> Passage {
+fn Approach.passage_to(
+  self,
+  goal: Waypoint,
+  distances: Field<Int>,
+  old_before: Date,
+  edit trial: Trial?,
+) -> Passage {
   require @deepest.at(goal) > impassable
   proved require search.keeps_to_depth(distances, @least, @deepest.at(goal))
   proved require search.can_be_traced(distances, @start)
   proved require search.none_is_shorter(distances.at(goal), @least, @start, goal, @deepest.at(goal))
+  proved require shoal.is_trial_of(trial, @depths, @vessel, @start, @deepest.at(goal))
 
   claim never panics
   claim @is_right(:found(result), goal, old_before)
+  claim shoal.is_trial_of(trial, @depths, @vessel, @start, @deepest.at(goal))
 
   depth_cm = @deepest.at(goal)
 
@@ -160,7 +171,7 @@ fn Approach.passage_to(self, goal: Waypoint, distances: Field<Int>, old_before: 
   route = search.trace_route(distances, @start, goal)
   prove promises.keeps_depth(route, @depths, @vessel, depth_cm)
   crossing = Crossing { depths: @depths, bed: @bed, vessel: @vessel, route, depth_cm }
-  limiting_cell = crossing.limiting_cell()
+  limiting_cell = crossing.limiting_cell(edit trial)
   old_surveys = old_surveys_under(@depths, @vessel, route, old_before)
   Passage { depth_cm, limiting_cell, route, old_surveys }
 }

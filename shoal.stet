@@ -32,11 +32,13 @@ pub spec fn Crossing.is_deepest(self) -> Bool {
     and promises.has_no_route(@depths, @vessel, @route[0], @route[@route.size - 1], @depth_cm + 1)
 }
 
-pub fn Crossing.limiting_cell(self) -> Cell {
-  proved require @is_deepest()
+// Routes over one shoal often cross the same cells of it, and then they can share the latest trial.
+pub fn Crossing.limiting_cell(self, edit latest: Trial?) -> Cell {
+  proved require @is_deepest(), @can_use(latest)
 
   claim never panics
   claim terminates
+  claim @can_use(latest)
   claim promises.passes_over(@route, @vessel, result) and @depths.at(result)?.depth_cm == @depth_cm
   claim promises.is_limiting(result, @route, @depths, @vessel, @depth_cm)
 
@@ -48,9 +50,10 @@ pub fn Crossing.limiting_cell(self) -> Cell {
   var first = 0
   while first < cells.size - 1 {
     invariant 0 <= first < cells.size and @dredging_deepens(cells, first)
+    invariant @can_use(latest)
     decreases cells.size - first
 
-    spared = @count_spared(cells, first)
+    spared = @count_spared(cells, first, edit latest)
     first += spared
     proof if first >= cells.size { dredging_none_does_not(self, cells, first) }
     if spared < top_rank { break }
@@ -116,23 +119,72 @@ fn Crossing.note_shallowest(self, cells: [Cell], steps: Int, edit found: Set<Cel
 const top_rank = i32.max_value()
 
 // Returns how many cells, from `first` on, can be left as they are if the rest are dredged.
-//
-// One search tries every count. It runs on a bed where each of these cells has its rank in place of
-// a depth, so the deepest route there is the one that keeps clear of the most cells at the front.
-fn Crossing.count_spared(self, cells: [Cell], first: Size) -> i32 {
+fn Crossing.count_spared(self, cells: [Cell], first: Size, edit latest: Trial?) -> i32 {
   proved require @bed.is_copy_of(@depths), @dredging_deepens(cells, first), @route.size > 0
-  proved require every cell in cells { @bed.has(cell) }
+  proved require @can_use(latest), every cell in cells { @bed.has(cell) }
 
   claim never panics
   claim result >= 0 and @dredging_deepens(cells, first + result)
   claim result == top_rank or not @dredging_deepens(cells, first + result + 1)
+  claim @can_use(latest)
+
+  goal = @route[@route.size - 1]
+  if latest is some(held) and held.cells == cells and held.first == first {
+    proof best_rank_is_spared(self, cells, first, held.least, held.best)
+    return held.best.at(goal)
+  }
+
+  latest = none  // This frees its memory for the next one.
+  trial = @try_dredging(cells, first)
+  proof best_rank_is_spared(self, cells, first, trial.least, trial.best)
+  spared = trial.best.at(goal)
+  latest = trial
+  spared
+}
+
+// One search that tries every count of cells to spare. It runs on a bed where each of the cells has
+// its rank in place of a depth, so the deepest route there avoids the most cells at the front.
+pub type Trial {
+  cells: List<Cell>,
+  // The index of the cell whose rank is 0.
+  first: Size,
+  // The least rank under the vessel at each waypoint.
+  least: Field<i32>,
+  // The rank of the best route to each waypoint.
+  best: Field<i32>,
+}
+
+// Any trial is of this harbor, vessel, entrance and depth.
+pub spec fn is_trial_of(
+  latest: Trial?,
+  depths: Grid,
+  vessel: Footprint,
+  start: Waypoint,
+  depth: Int,
+) -> Bool {
+  opaque
+  trial = latest else return true
+  are_least_ranks(trial.least, trial.cells, trial.first, depths, vessel, depth)
+    and search.bounds_routes(trial.best, trial.least, start)
+    and search.has_routes(trial.best, trial.least, start)
+}
+
+pub spec fn Crossing.can_use(self, latest: Trial?) -> Bool {
+  @route.size > 0 and is_trial_of(latest, @depths, @vessel, @route[0], @depth_cm)
+}
+
+fn Crossing.try_dredging(self, cells: [Cell], first: Size) -> Trial {
+  proved require @bed.is_copy_of(@depths), @dredging_deepens(cells, first), @route.size > 0
+  proved require every cell in cells { @bed.has(cell) }
+
+  claim never panics
+  claim result.cells == cells and result.first == first and @can_use(result)
 
   ranks = @ranked_bed(cells, first)
   least = clearance.least_depths(ranks, @vessel)
   proof ranks_under_the_vessel(self, cells, first, ranks, least)
   best = search.deepest_from(least, @route[0])
-  proof best_rank_is_spared(self, cells, first, least, best)
-  best.at(@route[@route.size - 1])
+  Trial { cells, first, least, best }
 }
 
 // Deeper water has the top rank, and a cell that won't be dredged is impassable.

@@ -30,10 +30,18 @@ spec fn Crossing.are_ranks(self, ranks: Bed, cells: [Cell], first: Int) -> Bool 
 }
 
 // The same, for all the cells under the vessel at each waypoint.
-spec fn Crossing.are_least_ranks(self, least: Field<i32>, cells: [Cell], first: Int) -> Bool {
+spec fn are_least_ranks(
+  least: Field<i32>,
+  cells: [Cell],
+  first: Int,
+  depths: Grid,
+  vessel: Footprint,
+  depth: Int,
+) -> Bool {
   every point: Waypoint {
     every from in first..=first + top_rank {
-      (least.at(point) >= from - first) == @dredging_clears(cells, from, point)
+      (least.at(point) >= from - first)
+        == promises.dredging_clears(cells, from, point, depths, vessel, depth)
     }
   }
 }
@@ -47,7 +55,7 @@ proof fn ranks_under_the_vessel(
 ) {
   require crossing.are_ranks(ranks, cells, first),
     clearance.are_least_depths(least, ranks, crossing.vessel)
-  claim crossing.are_least_ranks(least, cells, first)
+  claim are_least_ranks(least, cells, first, crossing.depths, crossing.vessel, crossing.depth_cm)
 }
 
 proof fn best_rank_is_spared(
@@ -63,7 +71,8 @@ proof fn best_rank_is_spared(
   spec goal = crossing.route[crossing.route.size - 1]
   spec rank = best.at(goal)
 
-  require crossing.are_least_ranks(least, cells, first), crossing.dredging_deepens(cells, first)
+  require are_least_ranks(least, cells, first, crossing.depths, crossing.vessel, crossing.depth_cm),
+    crossing.dredging_deepens(cells, first)
   require search.bounds_routes(best, least, start), search.has_routes(best, least, start)
 
   claim rank >= 0 and crossing.dredging_deepens(cells, first + rank)

@@ -120,6 +120,14 @@ test "a rock that a wide vessel could avoid isn't named, though it's still over 
   expect find(chart, at(2, 1), at(8, 4), 300).limiting_cell == at(6, 4)
 }
 
+test "berths of one depth each get their own limiting cell, in any order" {
+  chart = chart_of(["959595959"])
+  answers = chart.passages(request_from(at(4, 0), 100), [at(8, 0), at(7, 0), at(0, 0), at(8, 0)])
+  limits =
+    answers.filter_map(answer => if answer is :found(found) { found.limiting_cell } else { none })
+  expect limits == [at(5, 0), at(5, 0), at(3, 0), at(5, 0)]
+}
+
 test "of two bars the one nearer to the entrance is named, even under the entrance itself" {
   expect find(chart_of(["95959"]), at(0, 0), at(4, 0), 100).limiting_cell == at(1, 0)
   expect find(chart_of(["95959"]), at(4, 0), at(0, 0), 100).limiting_cell == at(3, 0)
