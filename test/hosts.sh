@@ -64,3 +64,9 @@ Near, width 101 cm: too little surveyed water at the entrance
 Unsurveyed, width 101 cm: too little surveyed water at the entrance
 Beyond, width 101 cm: too little surveyed water at the entrance
 END
+
+# A damaged file mustn't hide the 200 cm shoal.
+printf '0 0 900\n1 0 900\n\000\000\000%s\n' '1 0 200' > dist/damaged.txt
+refuses "add 1 2026-03-02 dist/damaged.txt" "dist/damaged.txt:3: stray control character 0x00"
+printf '# Sand.\r1 0 200\r' > dist/damaged.txt
+refuses "add 1 2026-03-02 dist/damaged.txt" "dist/damaged.txt:1: stray control character 0x0d"
