@@ -70,3 +70,24 @@ printf '0 0 900\n1 0 900\n\000\000\000%s\n' '1 0 200' > dist/damaged.txt
 refuses "add 1 2026-03-02 dist/damaged.txt" "dist/damaged.txt:3: stray control character 0x00"
 printf '# Sand.\r1 0 200\r' > dist/damaged.txt
 refuses "add 1 2026-03-02 dist/damaged.txt" "dist/damaged.txt:1: stray control character 0x0d"
+
+# Every byte is looked at. A control character that isn't spacing is refused, wherever it is.
+printf '# Sand.\n0 0 900\n\n1 0 200\n' > dist/intact.txt
+for at in $(seq 0 $(wc -c < dist/intact.txt)); do
+  head -c "$at" dist/intact.txt > dist/before.txt
+  tail -c "+$((at + 1))" dist/intact.txt > dist/after.txt
+  line=$(($(wc -l < dist/before.txt) + 1))
+  for byte in $(seq 0 8) 11 12 $(seq 14 31) 127; do
+    printf "\\$(printf %03o "$byte")" | cat dist/before.txt - dist/after.txt > dist/damaged.txt
+    refuses "add 1 2026-03-02 dist/damaged.txt" \
+      "dist/damaged.txt:$line: stray control character $(printf 0x%02x "$byte")"
+  done
+done
+
+# Tabs, comments in any language and the usual line endings lose no reading.
+for ending in '\n' '\r\n' '\r\r\n'; do
+  printf "# Relevé.${ending}0 0 900${ending}${ending}0\t0\t200" > dist/spaced.txt
+  printf 'chart 1 1 100\nadd 1 2026-03-02 dist/spaced.txt\nberth Here 0 0\nplan 0 0 100 2025-01-01\n' |
+    dist/planner > dist/plan.out
+  printf 'Here, width 100 cm: 200 cm, limited at (0, 0) by survey 1 of 2026-03-02\n  X\n' | diff - dist/plan.out
+done
