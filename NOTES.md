@@ -23,3 +23,4 @@
 - No vessel, however narrow, passes between two cells that meet only at a corner.
 - A survey may have no readings, and a withdrawn survey's id may be used again.
 - If the entrance is blocked, every berth gets that answer, even one that is blocked too.
+- The planner refuses a line that has a control character, apart from tabs and its ending, since the file may be damaged.

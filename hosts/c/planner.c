@@ -7,6 +7,7 @@
 //   plan COLUMN ROW WIDTH_CM DATE   from that entrance; a survey from before DATE is old
 //
 // A line that begins with # is a comment. The first mistake ends the program.
+#include <ctype.h>
 #include <errno.h>
 #include <inttypes.h>
 #include <stdarg.h>
@@ -52,10 +53,22 @@ static void *allocated(void *block) {
   exit(1);
 }
 
+// A zero byte would hide the rest of its line, and a bare carriage return would join the next line
+// to a comment. What was lost might be a shoal.
+static void refuse_unless_text(const Input *input, size_t length) {
+  while (length > 0 && (input->line[length - 1] == '\n' || input->line[length - 1] == '\r')) length--;
+  for (size_t i = 0; i < length; i++) {
+    unsigned char byte = input->line[i];
+    if (iscntrl(byte) && byte != '\t') refuse(input, "stray control character 0x%02x", byte);
+  }
+}
+
 // Splits the next line that has any words. Returns false at the end of the file.
 static bool next_line(Input *input) {
-  while (getline(&input->line, &input->capacity, input->file) >= 0) {
+  ssize_t length;
+  while ((length = getline(&input->line, &input->capacity, input->file)) >= 0) {
     input->line_number++;
+    refuse_unless_text(input, length);
     if (input->line[0] == '#') continue;
     input->word_count = 0;
     for (char *word = strtok(input->line, " \t\r\n"); word; word = strtok(NULL, " \t\r\n")) {
