@@ -49,6 +49,42 @@ static void test_a_heap_limit_stops_a_chart_that_is_too_large(void) {
   CHECK(harbor_TRY(&heap, harbor_Chart_new(10000, 10000, 100)) != harbor_RETURNED);
 }
 
+// How many more allocations succeed before one fails. While this is negative, they all succeed.
+static int allocations_left = -1;
+
+static bool has_memory(void) { return allocations_left < 0 || allocations_left-- > 0; }
+static void *allocate(size_t size) { return has_memory() ? malloc(size) : NULL; }
+static void *allocate_zeros(size_t size) { return has_memory() ? calloc(size, 1) : NULL; }
+static void *resize(void *block, size_t size) { return has_memory() ? realloc(block, size) : NULL; }
+static const harbor_Allocator allocator = {allocate, allocate_zeros, resize, free};
+
+static void test_a_chart_survives_a_plan_that_runs_out_of_memory(void) {
+  harbor_Chart chart = new_chart(2, 1, 100);
+  harbor_Reading readings[] = {reading(0, 0, 700), reading(1, 0, 700)};
+  add(&chart, 1, 2020, readings, 2);
+  harbor_Request request = {
+    .entrance = cell(0, 0),
+    .width_cm = 100,
+    .old_before = {.year = 2025, .month = 1, .day = 1},
+  };
+  harbor_Cell berth = cell(1, 0);
+  harbor_CellSlice berths = {&berth, 1};
+
+  // Each allocation fails in turn. These are static because harbor_TRY uses setjmp.
+  static harbor_AnswerListOrRequestError answers;
+  static int stops;
+  allocations_left = 0;
+  while (harbor_TRY(NULL, answers = harbor_Chart_passages(&chart, &request, berths)) != harbor_RETURNED) {
+    allocations_left = ++stops;
+  }
+  allocations_left = -1;
+
+  CHECK(stops > 0 && answers.kind == harbor_AnswerListOrRequestError_ok);
+  CHECK(answers.ok.data[0].kind == harbor_Answer_found && answers.ok.data[0].found.depth_cm == 700);
+  harbor_drop_AnswerList(&answers.ok);
+  harbor_drop_Chart(&chart);
+}
+
 static void *plan_repeatedly(void *chart) {
   harbor_Request request = {
     .entrance = cell(0, 0),
@@ -77,8 +113,10 @@ static void test_threads_can_plan_on_one_chart(void) {
 }
 
 int main(void) {
+  harbor_use_allocator(&allocator);
   test_the_chart_keeps_its_own_readings();
   test_bad_input_is_refused_without_stopping_the_process();
   test_a_heap_limit_stops_a_chart_that_is_too_large();
+  test_a_chart_survives_a_plan_that_runs_out_of_memory();
   test_threads_can_plan_on_one_chart();
 }
