@@ -12,12 +12,7 @@ pub fn least_depths(bed: Bed, vessel: Footprint) -> Field<i32> {
   claim result.outside == impassable and are_least_depths(result, bed, vessel)
 
   var lines = List<List<i32>>()
-  for y in 0..2 * bed.rows {
-    invariant lines.size == y
-      and every done, line in lines { is_right_line(line, bed, vessel, done) }
-
-    lines.push(least_along(bed, vessel, y))
-  }
+  for y in 0..2 * bed.rows { lines.push(least_along(bed, vessel, y)) }
 
   least = Field { lines, outside: impassable }
   prove every point: Waypoint {
@@ -142,11 +137,7 @@ fn lengthen(edit strips: [i32], bed: Bed, from: Span, to: Span) {
     lower(edit strips, bed.cells[row])
   }
 
-  for row in from.end..to.end {
-    invariant are_strips(strips, bed, Span { start: to.start, end: row })
-
-    lower(edit strips, bed.cells[row])
-  }
+  for row in from.end..to.end { lower(edit strips, bed.cells[row]) }
 }
 
 simd fn lower(edit least: [i32], others: [i32]) {

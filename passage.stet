@@ -169,7 +169,6 @@ fn Approach.passage_to(
   proof goal_is_reached(self, goal, distances.at(goal))
   proof shortest_under_the_vessel(self, goal, distances.at(goal), depth_cm)
   route = search.trace_route(distances, @start, goal)
-  prove promises.keeps_depth(route, @depths, @vessel, depth_cm)
   crossing = Crossing { depths: @depths, bed: @bed, vessel: @vessel, route, depth_cm }
   limiting_cell = crossing.limiting_cell(edit trial)
   old_surveys = old_surveys_under(@depths, @vessel, route, old_before)

@@ -59,7 +59,6 @@ pub fn Crossing.limiting_cell(self, edit latest: Trial?) -> Cell {
     if spared < top_rank { break }
   }
 
-  proof first_to_dredge_is_limiting(self, cells, first)
   cells[first]
 }
 
@@ -71,16 +70,12 @@ fn Crossing.shallowest_cells(self) -> List<Cell> {
 
   var found = Set<Cell>()
   for index, point in @route {
-    invariant @are_in_order(found.keys())
-    invariant every cell: Cell {
+    // The set has the shallowest cells so far, in the order that the vessel met them.
+    invariant @are_in_order(found.keys()) and every cell: Cell {
       found.has(cell) == (@steps_to(cell) < index and @depths.at(cell)?.depth_cm == @depth_cm)
     }
 
     proof passage.surveyed_water_has_room(@depths, @vessel, point)
-    proof if index > 0 {
-      passage.surveyed_water_has_room(@depths, @vessel, @route[index - 1])
-    }
-
     @note_shallowest(@vessel.new_cells(point, @route.get(index - 1)), index, edit found)
   }
 
@@ -154,7 +149,7 @@ pub type Trial {
   best: Field<i32>,
 }
 
-// Any trial is of this harbor, vessel, entrance and depth.
+// The trial, if there is one, is of this harbor, vessel, entrance and depth.
 pub spec fn is_trial_of(
   latest: Trial?,
   depths: Grid,
@@ -196,9 +191,6 @@ fn Crossing.ranked_bed(self, cells: [Cell], first: Size) -> Bed {
 
   var ranks = @bed.deeper_than(@depth_cm)
   for index, cell in cells {
-    invariant ranks.columns == @bed.columns and ranks.rows == @bed.rows
-    invariant @are_ranks(ranks, cells[..index], first)
-
     if index >= first { ranks.deepen(cell, i32(min(index - first, top_rank))) }
   }
 

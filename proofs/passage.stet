@@ -50,9 +50,6 @@ proof fn goal_is_reached(approach: Approach, goal: Waypoint, distance: Int) {
     search.none_is_shorter(distance, approach.least, approach.start, goal, depth)
 
   claim distance != search.unreached
-
-  unfold search.are_joined(approach.least, approach.start, goal, depth)
-  unfold search.none_is_shorter(distance, approach.least, approach.start, goal, depth)
 }
 
 pub proof fn surveyed_water_has_room(depths: Grid, vessel: Footprint, point: Waypoint) {

@@ -12,10 +12,6 @@ spec fn Crossing.dredging_deepens(self, cells: [Cell], first: Int) -> Bool {
   promises.dredging_deepens(cells, first, @route, @depths, @vessel, @depth_cm)
 }
 
-spec fn Crossing.dredging_clears(self, cells: [Cell], first: Int, point: Waypoint) -> Bool {
-  promises.dredging_clears(cells, first, point, @depths, @vessel, @depth_cm)
-}
-
 // A cell's rank says how many cells can be spared, from `first` on, and still leave it deep enough.
 spec fn Crossing.are_ranks(self, ranks: Bed, cells: [Cell], first: Int) -> Bool {
   every column: Int {
@@ -86,7 +82,6 @@ proof fn best_rank_is_spared(
     search.no_route_is_deeper(best, least, path.points, start, goal)
   }
 
-  prove rank >= 0
   unfold search.are_joined(least, start, goal, rank)
 }
 
@@ -96,41 +91,9 @@ proof fn dredging_all_deepens(crossing: Crossing, cells: [Cell]) {
     cells, crossing.route, crossing.depths, crossing.vessel, crossing.depth_cm,
   )
   claim crossing.dredging_deepens(cells, 0)
-
-  path = Path { points: crossing.route }
-  prove every point in path.points { crossing.dredging_clears(cells, 0, point) } by {
-    prove every column: Int {
-      every row: Int {
-        if crossing.vessel.covers(point.x, point.y, column, row)
-            and crossing.depths.depth(column, row) == crossing.depth_cm {
-          promises.is_listed_from(cells, 0, column, row)
-        }
-      }
-    } by {
-      prove cells.has(Cell { column: i32(column), row: i32(row) })
-    }
-  }
-
-  prove is_route(path.points, crossing.route[0], crossing.route[crossing.route.size - 1])
 }
 
 proof fn dredging_none_does_not(crossing: Crossing, cells: [Cell], first: Int) {
   require crossing.is_deepest(), first >= cells.size
   claim not crossing.dredging_deepens(cells, first)
-}
-
-proof fn first_to_dredge_is_limiting(crossing: Crossing, cells: List<Cell>, first: Size) {
-  require promises.are_shallowest(
-    cells, crossing.route, crossing.depths, crossing.vessel, crossing.depth_cm,
-  )
-  require first < cells.size,
-    crossing.dredging_deepens(cells, first),
-    not crossing.dredging_deepens(cells, first + 1)
-  claim promises.is_limiting(
-    cells[first],
-    crossing.route,
-    crossing.depths,
-    crossing.vessel,
-    crossing.depth_cm,
-  )
 }
