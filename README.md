@@ -80,12 +80,12 @@ The other two calls are `harbor_Chart_withdraw(&chart, id)`, and `harbor_Chart_s
 
 - **Depths** are whole centimeters below one datum, and negative on a bank that dries. A passage is returned however shallow it is, so compare its depth with the draft and the tide. Leave land out of your surveys.
 - **The vessel** is a disc as wide as its clearance. It's centered on the entrance's cell at the start, and on the berth's at the end, so both have to be half that width from quays and from the chart's edge.
-- **A route** runs through the centers and corners of cells, in eight directions. Its waypoints count half cells, so one is `x * cell_cm / 2` centimeters from the chart's edge. A slanting or winding channel that only just fits the vessel can be missed, and smaller cells miss less.
+- **A route** runs through the centers and corners of cells, in eight directions. Its waypoints count half cells, so one is `x * cell_cm / 2` centimeters from the chart's edge. A slanting or winding channel that only just fits the vessel can be missed. In trials, a gap had to be up to 0.7 of a cell wider than the vessel, so smaller cells miss less.
 - **Bad input** is refused, and changes nothing.
 - **Running out of memory** ends the process, unless the call is inside `harbor_TRY` (out/harbor_rt.h). If an add or a withdrawal stops there, its chart is lost, and may show false depths. Don't use or drop it, and build another from your files. A chart survives a `harbor_Chart_passages` that stops, if the heap that you gave `harbor_TRY` is NULL. With any other heap, all that was made with it is lost.
 - **Threads** may read one chart at once, but nothing else may use it during an add or a withdrawal.
 
-On 2,000 by 2,000 cells of open water, with a vessel 100 cells wide, ten berths behind one shoal took under 2 s and 270 MB, and on 6,000 by 6,000, 25 s and 2.4 GB. Each further depth among the berths adds about a third to that time. A withdrawal rereads all the surveys that remain, at some 70 million readings a second.
+On 2,000 by 2,000 cells of open water, with a vessel 100 cells wide, ten berths behind one shoal took under 3 s and 380 MB, and on 6,000 by 6,000, 31 s and 3.3 GB. Berths that cross different shoals share less work: ten with a depth each took 14 s on the smaller chart. An add checks the id of every survey, so adding 100,000 small ones took 8 s. A withdrawal rereads all the surveys that remain, at some 70 million readings a second.
 
 ## What's proved
 
@@ -103,7 +103,7 @@ These hold for charts of any size, after any adds and withdrawals. The claims ar
 
 **Passages**
 - A route joins the entrance to the berth. Every cell in its clearance width, at the waypoints and between them, is surveyed and at least as deep as the passage.
-- No route is deeper, and none that's as deep is shorter. An end is called blocked only if the vessel doesn't fit there, and a berth unreachable only if there's no route.
+- No route through centers and corners is deeper, and none that's as deep is shorter. An end is called blocked only if the vessel doesn't fit there, and a berth unreachable only if there's no such route.
 - The limiting cell is in the clearance width, and has exactly the passage's depth. If several cells there do, it's the first along the route that has to be dredged: dredging it and the later ones opens a deeper route, and dredging only the later ones doesn't. Cells that the vessel meets together count in order of row, and then of column.
 - The old surveys are exactly those from before the given date that govern a cell in the clearance width. Each is listed once, oldest first, and then by id.
 
@@ -111,7 +111,7 @@ These hold for charts of any size, after any adds and withdrawals. The claims ar
 
 ### Where the proofs stop
 - Routes are compared only with others through centers and corners. In their lengths, half a cell's diagonal counts as 70/99 of a cell.
-- Dredging the limiting cell may not be enough, since cells beside it, or a later shoal, can be just as shallow.
+- Dredging the limiting cell may not be enough, since cells beside it, or a later shoal, can be just as shallow. Where cells tie, a cut away from the route may also deepen the passage without it.
 - Nothing is proved about how much time or memory a call takes. The figures above were measured.
 - The proofs are of the Stet code. They assume that C passes valid pointers and sizes, and keeps to the rule on threads.
 
