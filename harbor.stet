@@ -165,15 +165,20 @@ export fn Chart.passages(self, request: Request, berths: [Cell]) -> List<Answer>
     berths.find_where(berth => not @depths.has(berth)) == index
   }
 
-  if request.width_cm < 1 { fail :invalid_width }
-  if not request.old_before.is_valid() { fail :invalid_date }
-  if not @depths.has(request.entrance) { fail :entrance_off_chart }
-  if berths.find_where(berth => not @depths.has(berth)) is some(index) {
-    fail :berth_off_chart(index)
-  }
-
+  if request.refusal(berths, @depths) is some(reason) { fail reason }
   vessel = Footprint(request.width_cm, @cell_cm)
   passage.find_all(@depths, vessel, request.entrance, berths, request.old_before)
+}
+
+fn Request.refusal(self, berths: [Cell], depths: Grid) -> RequestError? {
+  if @width_cm < 1 { return :invalid_width }
+  if not @old_before.is_valid() { return :invalid_date }
+  if not depths.has(@entrance) { return :entrance_off_chart }
+  if berths.find_where(berth => not depths.has(berth)) is some(index) {
+    return :berth_off_chart(index)
+  }
+
+  none
 }
 
 pub spec fn Chart.has_shape_of(self, other: Chart) -> Bool {

@@ -50,18 +50,13 @@ pub fn find_all(
     promises.is_right(answer, depths, vessel, center_of(entrance), center_of(berths[i]), old_before)
   }
 
-  bed = Bed(depths)
-  least = clearance.least_depths(bed, vessel)
-  start = center_of(entrance)
-  if least.at(start) == impassable { return berths.map(_ => Answer.entrance_blocked) }
-
-  deepest = search.deepest_from(least, start)
-  approach = Approach { depths, bed, vessel, start, least, deepest }
+  approach = Approach.of(depths, vessel, center_of(entrance))
+    else return berths.map(_ => Answer.entrance_blocked)
   approach.answers(berths.map(center_of), old_before)
 }
 
 // The work that all of a request's berths share.
-type Approach {
+pub type Approach {
   depths: read Grid,
   bed: Bed,
   vessel: Footprint,
@@ -75,6 +70,20 @@ type Approach {
   claim @least.outside == impassable and @least.at(@start) > impassable
   claim search.bounds_routes(@deepest, @least, @start)
     and search.has_routes(@deepest, @least, @start)
+
+// Returns none if the vessel doesn't fit at the start.
+pub fn Approach.of(depths: Grid, vessel: Footprint, start: Waypoint) -> Approach? {
+  bed = Bed(depths)
+  least = clearance.least_depths(bed, vessel)
+  if least.at(start) == impassable { return none }
+
+  deepest = search.deepest_from(least, start)
+  Approach { depths, bed, vessel, start, least, deepest }
+}
+
+pub fn Approach.fits_at(self, point: Waypoint) -> Bool { @least.at(point) > impassable }
+
+pub fn Approach.reaches(self, goal: Waypoint) -> Bool { @deepest.at(goal) > impassable }
 
 spec fn Approach.is_right(self, answer: Answer, goal: Waypoint, old_before: Date) -> Bool {
   promises.is_right(answer, @depths, @vessel, @start, goal, old_before)
@@ -109,7 +118,7 @@ fn Approach.obstacle(self, goal: Waypoint) -> Answer {
   claim every old_before: Date { @is_right(result, goal, old_before) }
 
   proof none_is_deeper(self, goal, @deepest.at(goal))
-  if @least.at(goal) == impassable { :berth_blocked } else { :unreachable }
+  if @fits_at(goal) { :unreachable } else { :berth_blocked }
 }
 
 // Berths behind the same shoal have the same depth, so they share the search for a short route.
@@ -175,7 +184,7 @@ fn Approach.passage_to(
   Passage { depth_cm, limiting_cell, route, old_surveys }
 }
 
-fn old_surveys_under(
+pub fn old_surveys_under(
   depths: Grid,
   vessel: Footprint,
   route: [Waypoint],
