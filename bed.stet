@@ -63,3 +63,11 @@ pub fn Bed.deepen(edit self, cell: Cell, depth: i32) {
   edit held = @cells[cell.row][cell.column]
   held = max(held, depth)
 }
+
+// Makes each of these cells impassable, if it's shallower than `depth`.
+pub fn Bed.close_if_shallower(edit self, cells: [Cell], depth: i32) {
+  for cell in cells {
+    edit held = @cells[cell.row][cell.column]
+    if held < depth { held = impassable }
+  }
+}

@@ -4,7 +4,7 @@
 part proofs/footprint
 
 import ./grid { Cell, Positive }
-import ./lattice { Waypoint }
+import ./lattice { Move, Waypoint }
 
 // The disc overlaps each cell whose squared distance from its center is at most `radius_squared`.
 pub data Footprint { radius_squared: Int } where radius_squared >= 0
@@ -156,4 +156,28 @@ fn push_cells(edit cells: List<Cell>, row: Int, start: Int, end: Int) {
   }
 
   for column in start..end { cells.push(Cell { column: i32(column), row: i32(row) }) }
+}
+
+// How many columns and rows a cell is from another.
+pub data Offset { columns: Int, rows: Int }
+
+// Returns the cells that come under the disc in a move from a waypoint of cell (0, 0). They lie the
+// same way around any other cell.
+pub fn Footprint.leading_edge(self, from: Waypoint, move: Move) -> List<Offset> {
+  require 0 <= from.x <= 1, 0 <= from.y <= 1
+
+  var edge = List<Offset>()
+  to = from.after(move)
+  rows = span_around(to.y, @radius())
+  for row in rows.start..rows.end {
+    now = @columns_in(to, row)
+    before = @columns_in(from, row)
+    for column in now.start..now.end {
+      if not before.start <= column < before.end {
+        edge.push(Offset { columns: column, rows: row })
+      }
+    }
+  }
+
+  edge
 }
