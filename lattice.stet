@@ -33,6 +33,10 @@ pub fn Waypoint.after(self, move: Move) -> Waypoint {
   Waypoint { x: @x + move.across, y: @y + move.along }
 }
 
+pub fn Waypoint.before(self, move: Move) -> Waypoint {
+  Waypoint { x: @x - move.across, y: @y - move.along }
+}
+
 pub spec fn are_neighbors(a: Waypoint, b: Waypoint) -> Bool {
   (a.x - b.x).abs() + (a.y - b.y).abs() == 2
 }
