@@ -1,6 +1,7 @@
 // A grid of harbor depths, assembled from overlapping surveys, that finds the deepest passage to
-// each berth and the shoal that limits it.
+// each berth and the shoal that limits it, and plans the dredging for a required depth.
 
+import ./dredging { DredgingAnswer }
 import ./footprint { Footprint }
 import ./grid { Cell, Date, Grid, Positive, Sounding }
 import ./lattice { center_of }
@@ -8,6 +9,7 @@ import ./passage { Answer }
 import ./promises
 import ./search
 import ./survey as surveys { Survey }
+import ./work { Job }
 
 // Why a chart wasn't made.
 pub type ChartError = no_cells | invalid_cell_size
@@ -37,6 +39,15 @@ pub type RequestError =
   | entrance_off_chart
   // The berth at this index is outside the grid.
   | berth_off_chart(Size)
+
+// Why a request for dredging plans wasn't answered.
+pub type DredgingError =
+  // A request for passages would be refused too, for this reason.
+  | invalid_request(RequestError)
+  // The required depth is INT32_MIN, which no reading may have.
+  | invalid_depth
+  // The protected cell at this index is outside the grid.
+  | protected_off_chart(Size)
 
 // The surveys that are in force, and the depths that they give.
 pub type Chart { cell_cm: Positive, surveys: List<Survey>, depths: Grid }
@@ -168,6 +179,26 @@ export fn Chart.passages(self, request: Request, berths: [Cell]) -> List<Answer>
   if request.refusal(berths, @depths) is some(reason) { fail reason }
   vessel = Footprint(request.width_cm, @cell_cm)
   passage.find_all(@depths, vessel, request.entrance, berths, request.old_before)
+}
+
+// Returns, for each berth in order, what to dredge for a route that's `depth_cm` deep, without
+// cutting a protected cell. Each berth is planned on its own, and the chart isn't changed.
+export fn Chart.dredging_plans(
+  self,
+  request: Request,
+  berths: [Cell],
+  depth_cm: i32,
+  protected_cells: [Cell],
+) -> List<DredgingAnswer> fails DredgingError {
+  if request.refusal(berths, @depths) is some(reason) { fail :invalid_request(reason) }
+  if depth_cm == grid.impassable { fail :invalid_depth }
+  if protected_cells.find_where(cell => not @depths.has(cell)) is some(index) {
+    fail :protected_off_chart(index)
+  }
+
+  vessel = Footprint(request.width_cm, @cell_cm)
+  job = Job { depths: @depths, vessel, depth_cm, protected: protected_cells }
+  dredging.plan_all(job, @cell_cm, request.entrance, berths, request.old_before)
 }
 
 fn Request.refusal(self, berths: [Cell], depths: Grid) -> RequestError? {
