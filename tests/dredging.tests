@@ -130,6 +130,22 @@ test "a wide vessel needs cuts beside its route, and at both ends" {
     == "1410 | 150: (3,0) by 100, (2,1) by 50 | 1250: (0,2) by 1250 | 10: (5,2) by 10"
 }
 
+test "a cell that's left and met again counts twice for the route, and once in the plan" {
+  chart = chart_of([
+    "1400 1400 1400 1400 1400 1400",
+    "1400 1400 1400 1400 1400 1400",
+    "1400 1400 1400 1190 1400 1400",
+    "1400 1400 1100 1400 1400 1400",
+    "   .    . 1400 1400 1400 1400",
+    "   .    . 1400 1400 1400 1400",
+  ])
+
+  // (2,3) is under the vessel at both ends, and going around (3,2) means leaving it.
+  trip = Trip { chart, entrance: at(1, 2), berth: at(3, 4), width_cm: 1500 }
+  expect summary(trip.plan(1200)) == "110 | 110: (3,2) by 10, (2,3) by 100"
+  expect summary(trip.plan(1200, [at(3, 2)])) == "100 | 100: (2,3) by 100"
+}
+
 test "each volume is rounded up on its own" {
   chart = chart_of(["1199 1400 1199"], cell_cm: 100)
   expect summary(Trip { chart, entrance: at(0, 0), berth: at(2, 0), width_cm: 100 }.plan(1200))

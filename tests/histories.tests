@@ -74,7 +74,7 @@ fn Harbor.random_history(self, edit rng: random.Rng) -> (Chart, List<Survey>) {
 }
 
 // What the model knows of a request.
-data Plan { waters: Waters, depths: Map<Point, Int>, start: Point, old_before: Date }
+pub data Plan { waters: Waters, depths: Map<Point, Int>, start: Point, old_before: Date }
 
 fn Plan.expect_right(self, answer: Answer, goal: Point) {
   match answer {
@@ -128,7 +128,7 @@ fn Plan.dredging_deepens(self, cells: [Cell], goal: Point, depth: Int) -> Bool {
   plain.distances(dredged.depths(), @start, depth + 1).has(goal)
 }
 
-fn Plan.expect_old_surveys(self, route: [Point], listed: [OldSurvey]) {
+pub fn Plan.expect_old_surveys(self, route: [Point], listed: [OldSurvey]) {
   under = route.flat_map(point => @waters.under(point)).map(cell => @waters.shown[cell])
   expected = under
     .filter(shown => day_number(shown.date) < day_number(@old_before))
@@ -149,9 +149,10 @@ fn Harbor.random_end(self, edit rng: random.Rng, depths: Map<Point, Int>) -> Cel
   @random_cell(edit rng)
 }
 
-// Returns the answers, once they've been compared.
-fn compare_with_the_model(seed: u32) -> List<Answer> {
-  var rng = random.new(seed)
+pub data Case { chart: Chart, request: Request, berths: List<Cell>, model: Plan }
+
+// Makes a chart, whose cells it compares with the model's, and a request to put to it.
+pub fn random_case(edit rng: random.Rng) -> Case {
   harbor = random_harbor(edit rng)
   (chart, kept) = harbor.random_history(edit rng)
   shown = plain.soundings(kept)
@@ -172,10 +173,18 @@ fn compare_with_the_model(seed: u32) -> List<Answer> {
   for _ in 0..3 { berths.push(harbor.random_end(edit rng, depths)) }
 
   old_before = random_date(edit rng)
-  answers = chart.passages(Request { entrance, width_cm: i32(width_cm), old_before }, berths)
-  expect answers.size == berths.size
-  plan = Plan { waters, depths, start: center(entrance), old_before }
-  for i, berth in berths { plan.expect_right(answers[i], center(berth)) }
+  request = Request { entrance, width_cm: i32(width_cm), old_before }
+  model = Plan { waters, depths, start: center(entrance), old_before }
+  Case { chart, request, berths, model }
+}
+
+// Returns the answers, once they've been compared.
+fn compare_with_the_model(seed: u32) -> List<Answer> {
+  var rng = random.new(seed)
+  case = random_case(edit rng)
+  answers = case.chart.passages(case.request, case.berths)
+  expect answers.size == case.berths.size
+  for i, berth in case.berths { case.model.expect_right(answers[i], center(berth)) }
   answers
 }
 

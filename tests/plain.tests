@@ -1,5 +1,5 @@
-// A plain model of a whole chart, from its surveys to its answers, written from SPEC.md and
-// NOTES.md. It shares no code with the library, and measures in whole half centimeters.
+// A plain model of a whole chart, from its surveys to its answers, written from the rules that the
+// owner gave. It shares no code with the library, and measures in whole half centimeters.
 
 import ../grid { Cell, Sounding }
 import ../survey { Survey }
@@ -96,4 +96,70 @@ pub fn distances(depths: Map<Point, Int>, start: Point, depth: Int) -> Map<Point
   }
 
   known
+}
+
+pub data Dredger { waters: Waters, depth_cm: Int, protected: List<Cell> }
+
+pub fn Dredger.cut(self, cell: Cell) -> Int { max(0, @depth_cm - @waters.shown[cell].depth_cm) }
+
+fn Dredger.may_cross(self, cell: Cell) -> Bool {
+  @waters.shown.has(cell) and (@cut(cell) == 0 or not @protected.has(cell))
+}
+
+// Work, and then length.
+pub type Cost = (Int, Int)
+
+pub fn Dredger.cost_after(self, cost: Cost, from: Point, step: Point) -> Cost? {
+  under = @waters.under((from.0 + step.0, from.1 + step.1))
+  if not under.all(cell => @may_cross(cell)) { return none }
+  before = @waters.under(from)
+  met = under.filter(cell => not before.has(cell))
+  (cost.0 + met.sum(cell => @cut(cell)), cost.1 + length(step))
+}
+
+// The least cost of a route to each point. It improves routes until none gets any better.
+pub fn Dredger.costs(self, start: Point) -> Map<Point, Cost> {
+  var known = Map<Point, Cost>(), changed = Set.of([start])
+  if not @waters.under(start).all(cell => @may_cross(cell)) { return known }
+  known[start] = (@waters.under(start).sum(cell => @cut(cell)), 0)
+  while not changed.is_empty() {
+    for from in replace(edit changed, Set()) {
+      for step in steps {
+        to = (from.0 + step.0, from.1 + step.1)
+        cost = @cost_after(known[from], from, step) else continue
+        if known.get(to) is some(best) and best <= cost { continue }
+        known[to] = cost
+        changed.add(to)
+      }
+    }
+  }
+
+  known
+}
+
+// Numbers the cells to be cut as the vessel meets them, and then has each take the lowest number
+// beside it, until none changes.
+pub fn Dredger.shoals(self, route: [Point]) -> List<List<Cell>> {
+  under = Set.of(route.flat_map(point => @waters.under(point))).keys()
+  cells = under.filter(cell => @cut(cell) > 0)
+  var numbers = List.filled_by(cells.size, i => i), is_changed = true
+  while replace(edit is_changed, false) {
+    for i, a in cells {
+      for j, b in cells {
+        if numbers[j] < numbers[i]
+            and max((a.column - b.column).abs(), (a.row - b.row).abs()) == 1 {
+          numbers[i] = numbers[j]
+          is_changed = true
+        }
+      }
+    }
+  }
+
+  var shoals = Map<Int, List<Cell>>()
+  for i, cell in cells { shoals.get_or_insert(numbers[i], []).push(cell) }
+  shoals.values().map(shoal => shoal.sorted_by(cell => (cell.row, cell.column)))
+}
+
+pub fn Dredger.volume_m3(self, cells: [Cell]) -> i128 {
+  (i128(cells.sum(cell => @cut(cell))) * @waters.cell_cm * @waters.cell_cm + 999_999) / 1_000_000
 }
