@@ -15,3 +15,12 @@ plan 2 5 5000 2025-01-01
 # That survey turns out to be faulty. A narrower vessel can also reach the fishing basin.
 withdraw 3
 plan 2 5 1500 2025-01-01
+
+# What would it take to give the wider vessel 11 m?
+dredge 2 5 5000 2025-01-01 1100
+
+# A pipeline crosses the south channel, so the north one has to be dredged instead.
+protect 10 7
+protect 10 8
+protect 10 9
+dredge 2 5 5000 2025-01-01 1100

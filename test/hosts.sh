@@ -65,6 +65,49 @@ Unsurveyed, width 101 cm: too little surveyed water at the entrance
 Beyond, width 101 cm: too little surveyed water at the entrance
 END
 
+# So does each kind of answer about dredging. Protection starts at its line, and passages ignore it.
+dist/planner > dist/plan.out <<END
+chart 5 1 2000000000
+add 1 2026-03-02 dist/channel.txt
+berth Near 1 0
+dredge 0 0 100 2025-01-01 701
+dredge 0 0 100 2027-01-01 1000000
+dredge 0 0 100 2025-01-01 3000000
+dredge 2 0 100 2025-01-01 701
+protect 1 0
+protect 4 0
+dredge 0 0 100 2025-01-01 700
+plan 0 0 100 2025-01-01
+berth Unsurveyed 2 0
+berth Beyond 4 0
+dredge 0 0 100 2025-01-01 701
+END
+diff - dist/plan.out <<END
+Near, width 100 cm, depth 701 cm: dredge 4000000000000 m3
+  shoal at (1, 0): 1 cell, 4000000000000 m3
+  oX#..
+Near, width 100 cm, depth 1000000 cm: dredge 7993600000000000000 m3
+  shoal at (0, 0): 2 cells, 7993600000000000000 m3
+  relies on old survey 1 of 2026-03-02
+  XX#::
+Near, width 100 cm, depth 3000000 cm: too much to dredge
+Near, width 100 cm, depth 701 cm: too little surveyed water at the entrance
+Near, width 100 cm, depth 700 cm: dredge 0 m3
+  oo#.P
+Near, width 100 cm: 700 cm, limited at (1, 0) by survey 1 of 2026-03-02
+  oX#..
+Near, width 100 cm, depth 701 cm: every route needs a protected cell cut
+Unsurveyed, width 100 cm, depth 701 cm: too little surveyed water at the berth
+Beyond, width 100 cm, depth 701 cm: no surveyed passage is wide enough
+END
+
+refuses "berth Far 0 11\ndredge 0 0 100 2025-01-01 1200" "input:3: Far is off the chart"
+refuses "dredge 0 0 100 2025-01-01 -2147483648" "input:2: that isn't a real depth"
+refuses "dredge 0 0 100 2025-01-01" "input:2: unknown command, or the wrong number of words"
+refuses "dredge 0 0 100 2025-01-01 1200 1" "input:2: too many words"
+refuses "protect 0 0\nprotect 32 0\nprotect 0 -1\nplan 0 0 100 2025-01-01\ndredge 0 0 100 2025-01-01 1200" \
+  "input:6: protected cell (32, 0) is off the chart"
+
 # A damaged file mustn't hide the 200 cm shoal.
 printf '0 0 900\n1 0 900\n\000\000\000%s\n' '1 0 200' > dist/damaged.txt
 refuses "add 1 2026-03-02 dist/damaged.txt" "dist/damaged.txt:3: stray control character 0x00"

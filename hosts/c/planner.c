@@ -5,6 +5,9 @@
 //   withdraw ID
 //   berth NAME COLUMN ROW
 //   plan COLUMN ROW WIDTH_CM DATE   from that entrance; a survey from before DATE is old
+//   protect COLUMN ROW              from here on, no dredging plan cuts that cell
+//   dredge COLUMN ROW WIDTH_CM DATE DEPTH_CM
+//                                   like plan, but says what to dredge for that depth
 //
 // A line that begins with # is a comment. The first mistake ends the program.
 #include <ctype.h>
@@ -16,7 +19,7 @@
 #include <string.h>
 #include "harbor.h"
 
-enum { MAX_WORDS = 5 };
+enum { MAX_WORDS = 6 };
 
 typedef struct {
   FILE *file;
@@ -34,6 +37,8 @@ typedef struct {
   harbor_Cell *berths;
   char **berth_names;
   size_t berth_count;
+  harbor_Cell *protected_cells;
+  size_t protected_count;
 } Plan;
 
 __attribute__((noreturn, format(printf, 2, 3)))
@@ -147,69 +152,158 @@ static void add_berth(Plan *plan, const Input *input) {
   plan->berth_names[index] = allocated(strdup(input->words[1]));
 }
 
-// Marks the route with o, its limiting cell with X, shallower water with : and unsurveyed cells with #.
-static void draw_map(const Plan *plan, const harbor_Passage *passage) {
-  char *line = allocated(calloc((size_t)plan->columns + 1, 1));
+static void protect(Plan *plan, const Input *input) {
+  size_t index = plan->protected_count++;
+  plan->protected_cells = allocated(realloc(plan->protected_cells, plan->protected_count * sizeof(harbor_Cell)));
+  plan->protected_cells[index] = cell_at(input, 1);
+}
+
+static void mark(const Plan *plan, char *map, harbor_Cell cell, char symbol) {
+  map[(size_t)cell.row * plan->columns + cell.column] = symbol;
+}
+
+// Starts a map, with : for water that's shallower than this depth and # for unsurveyed cells.
+static char *new_map(const Plan *plan, int32_t depth_cm) {
+  char *map = allocated(calloc(plan->rows, plan->columns));
   for (int32_t row = 0; row < plan->rows; row++) {
     for (int32_t column = 0; column < plan->columns; column++) {
       harbor_Cell cell = {.column = column, .row = row};
       harbor_SoundingOrNone shown = harbor_Chart_sounding(&plan->chart, &cell);
-      line[column] = !shown.is_some ? '#' : shown.value.depth_cm < passage->depth_cm ? ':' : '.';
+      mark(plan, map, cell, !shown.is_some ? '#' : shown.value.depth_cm < depth_cm ? ':' : '.');
     }
-    for (size_t i = 0; i < passage->route.size; i++) {
-      harbor_Waypoint point = passage->route.data[i];
-      if (point.y / 2 == row) line[point.x / 2] = 'o';
-    }
-    if (passage->limiting_cell.row == row) line[passage->limiting_cell.column] = 'X';
-    printf("  %s\n", line);
   }
-  free(line);
+  return map;
+}
+
+static void mark_route(const Plan *plan, char *map, const harbor_WaypointList *route) {
+  for (size_t i = 0; i < route->size; i++) {
+    mark(plan, map, (harbor_Cell){.column = route->data[i].x / 2, .row = route->data[i].y / 2}, 'o');
+  }
+}
+
+static void print_map(const Plan *plan, const char *map) {
+  for (int32_t row = 0; row < plan->rows; row++) {
+    printf("  %.*s\n", plan->columns, map + (size_t)row * plan->columns);
+  }
 }
 
 static void print_survey(int64_t id, harbor_Date date) {
   printf("survey %" PRId64 " of %04d-%02d-%02d\n", id, date.year, date.month, date.day);
 }
 
+static void print_old_surveys(const harbor_OldSurveyList *surveys) {
+  for (size_t i = 0; i < surveys->size; i++) {
+    printf("  relies on old ");
+    print_survey(surveys->data[i].id, surveys->data[i].date);
+  }
+}
+
+// The map has X for the limiting cell.
 static void print_passage(const Plan *plan, const harbor_Passage *passage) {
   harbor_Cell limit = passage->limiting_cell;
   harbor_Sounding shoal = harbor_Chart_sounding(&plan->chart, &limit).value;
   printf("%d cm, limited at (%d, %d) by ", passage->depth_cm, limit.column, limit.row);
   print_survey(shoal.survey_id, shoal.date);
-  for (size_t i = 0; i < passage->old_surveys.size; i++) {
-    printf("  relies on old ");
-    print_survey(passage->old_surveys.data[i].id, passage->old_surveys.data[i].date);
-  }
-  draw_map(plan, passage);
+  print_old_surveys(&passage->old_surveys);
+
+  char *map = new_map(plan, passage->depth_cm);
+  mark_route(plan, map, &passage->route);
+  mark(plan, map, limit, 'X');
+  print_map(plan, map);
+  free(map);
 }
 
-static void plan_passages(const Plan *plan, const Input *input) {
-  harbor_Request request = {
+// The map has X for each cut, even on the route, and P for protected cells that aren't on the route.
+static void print_dredging(const Plan *plan, const harbor_DredgingPlan *dredging, int32_t depth_cm) {
+  char *map = new_map(plan, depth_cm);
+  for (size_t i = 0; i < plan->protected_count; i++) mark(plan, map, plan->protected_cells[i], 'P');
+  mark_route(plan, map, &dredging->route);
+
+  printf("dredge %" PRId64 " m3\n", dredging->volume_m3);
+  for (size_t i = 0; i < dredging->shoals.size; i++) {
+    const harbor_Shoal *shoal = &dredging->shoals.data[i];
+    harbor_Cell first = shoal->cuts.data[0].cell;
+    printf("  shoal at (%d, %d): %zu cell%s, %" PRId64 " m3\n", first.column, first.row, shoal->cuts.size,
+           shoal->cuts.size == 1 ? "" : "s", shoal->volume_m3);
+    for (size_t j = 0; j < shoal->cuts.size; j++) mark(plan, map, shoal->cuts.data[j].cell, 'X');
+  }
+  print_old_surveys(&dredging->old_surveys);
+  print_map(plan, map);
+  free(map);
+}
+
+static harbor_Request request_in(const Input *input) {
+  return (harbor_Request){
     .entrance = cell_at(input, 1),
     .width_cm = number_at(input, 3),
     .old_before = date_at(input, 4),
   };
+}
+
+static void refuse_request(const Plan *plan, const Input *input, harbor_RequestError error) {
+  switch (error.kind) {
+    case harbor_RequestError_invalid_width: refuse(input, "the width has to be at least 1 cm");
+    case harbor_RequestError_invalid_date: refuse(input, "there's no such date");
+    case harbor_RequestError_entrance_off_chart: refuse(input, "the entrance is off the chart");
+    case harbor_RequestError_berth_off_chart:
+      refuse(input, "%s is off the chart", plan->berth_names[error.berth_off_chart]);
+  }
+}
+
+static const char ENTRANCE_BLOCKED[] = "too little surveyed water at the entrance";
+static const char BERTH_BLOCKED[] = "too little surveyed water at the berth";
+static const char UNREACHABLE[] = "no surveyed passage is wide enough";
+
+static void plan_passages(const Plan *plan, const Input *input) {
+  harbor_Request request = request_in(input);
   harbor_CellSlice berths = {plan->berths, plan->berth_count};
   harbor_AnswerListOrRequestError answers = harbor_Chart_passages(&plan->chart, &request, berths);
-  if (answers.kind == harbor_AnswerListOrRequestError_failed) {
-    switch (answers.failed.kind) {
-      case harbor_RequestError_invalid_width: refuse(input, "the width has to be at least 1 cm");
-      case harbor_RequestError_invalid_date: refuse(input, "there's no such date");
-      case harbor_RequestError_entrance_off_chart: refuse(input, "the entrance is off the chart");
-      case harbor_RequestError_berth_off_chart:
-        refuse(input, "%s is off the chart", plan->berth_names[answers.failed.berth_off_chart]);
-    }
-  }
+  if (answers.kind == harbor_AnswerListOrRequestError_failed) refuse_request(plan, input, answers.failed);
 
   for (size_t i = 0; i < answers.ok.size; i++) {
     printf("%s, width %d cm: ", plan->berth_names[i], request.width_cm);
     switch (answers.ok.data[i].kind) {
       case harbor_Answer_found: print_passage(plan, &answers.ok.data[i].found); break;
-      case harbor_Answer_entrance_blocked: puts("too little surveyed water at the entrance"); break;
-      case harbor_Answer_berth_blocked: puts("too little surveyed water at the berth"); break;
-      case harbor_Answer_unreachable: puts("no surveyed passage is wide enough"); break;
+      case harbor_Answer_entrance_blocked: puts(ENTRANCE_BLOCKED); break;
+      case harbor_Answer_berth_blocked: puts(BERTH_BLOCKED); break;
+      case harbor_Answer_unreachable: puts(UNREACHABLE); break;
     }
   }
   harbor_drop_AnswerList(&answers.ok);
+}
+
+static void refuse_dredging(const Plan *plan, const Input *input, harbor_DredgingError error) {
+  switch (error.kind) {
+    case harbor_DredgingError_invalid_request: refuse_request(plan, input, error.invalid_request); break;
+    case harbor_DredgingError_invalid_depth: refuse(input, "that isn't a real depth");
+    case harbor_DredgingError_protected_off_chart: {
+      harbor_Cell cell = plan->protected_cells[error.protected_off_chart];
+      refuse(input, "protected cell (%d, %d) is off the chart", cell.column, cell.row);
+    }
+  }
+}
+
+static void plan_dredging(const Plan *plan, const Input *input) {
+  harbor_Request request = request_in(input);
+  int32_t depth_cm = number_at(input, 5);
+  harbor_CellSlice berths = {plan->berths, plan->berth_count};
+  harbor_CellSlice protected_cells = {plan->protected_cells, plan->protected_count};
+  harbor_DredgingAnswerListOrDredgingError answers =
+      harbor_Chart_dredging_plans(&plan->chart, &request, berths, depth_cm, protected_cells);
+  if (answers.kind == harbor_DredgingAnswerListOrDredgingError_failed) refuse_dredging(plan, input, answers.failed);
+
+  for (size_t i = 0; i < answers.ok.size; i++) {
+    printf("%s, width %d cm, depth %d cm: ", plan->berth_names[i], request.width_cm, depth_cm);
+    switch (answers.ok.data[i].kind) {
+      case harbor_DredgingAnswer_found: print_dredging(plan, &answers.ok.data[i].found, depth_cm); break;
+      case harbor_DredgingAnswer_entrance_blocked: puts(ENTRANCE_BLOCKED); break;
+      case harbor_DredgingAnswer_berth_blocked: puts(BERTH_BLOCKED); break;
+      case harbor_DredgingAnswer_unreachable: puts(UNREACHABLE); break;
+      case harbor_DredgingAnswer_protected: puts("every route needs a protected cell cut"); break;
+      case harbor_DredgingAnswer_too_much: puts("too much to dredge"); break;
+    }
+  }
+  harbor_drop_DredgingAnswerList(&answers.ok);
 }
 
 static bool is_command(const Input *input, const char *name, int argument_count) {
@@ -236,6 +330,10 @@ int main(void) {
       add_berth(&plan, &input);
     } else if (is_command(&input, "plan", 4)) {
       plan_passages(&plan, &input);
+    } else if (is_command(&input, "protect", 2)) {
+      protect(&plan, &input);
+    } else if (is_command(&input, "dredge", 5)) {
+      plan_dredging(&plan, &input);
     } else {
       refuse(&input, "unknown command, or the wrong number of words");
     }
@@ -244,6 +342,7 @@ int main(void) {
   for (size_t i = 0; i < plan.berth_count; i++) free(plan.berth_names[i]);
   free(plan.berth_names);
   free(plan.berths);
+  free(plan.protected_cells);
   harbor_drop_Chart(&plan.chart);
   if (fflush(stdout) != 0 || ferror(stdout)) refuse(&input, "couldn't write the output");
 }
