@@ -82,6 +82,20 @@ static void test_a_chart_survives_a_plan_that_runs_out_of_memory(void) {
   CHECK(stops > 0 && answers.kind == harbor_AnswerListOrRequestError_ok);
   CHECK(answers.ok.data[0].kind == harbor_Answer_found && answers.ok.data[0].found.depth_cm == 700);
   harbor_drop_AnswerList(&answers.ok);
+
+  static harbor_DredgingAnswerListOrDredgingError plans;
+  harbor_CellSlice no_cells = {NULL, 0};
+  allocations_left = stops = 0;
+  while (harbor_TRY(NULL, plans = harbor_Chart_dredging_plans(&chart, &request, berths, 900, no_cells)) !=
+         harbor_RETURNED) {
+    allocations_left = ++stops;
+  }
+  allocations_left = -1;
+
+  CHECK(stops > 0 && plans.kind == harbor_DredgingAnswerListOrDredgingError_ok);
+  CHECK(plans.ok.data[0].kind == harbor_DredgingAnswer_found && plans.ok.data[0].found.volume_m3 == 4);
+  CHECK(sounding(&chart, berth).value.depth_cm == 700);
+  harbor_drop_DredgingAnswerList(&plans.ok);
   harbor_drop_Chart(&chart);
 }
 
@@ -98,6 +112,16 @@ static void *plan_repeatedly(void *chart) {
     const harbor_Passage *found = &answers.ok.data[0].found;
     CHECK(found->depth_cm == 700 && found->route.size == 3 && found->old_surveys.size == 1);
     harbor_drop_AnswerList(&answers.ok);
+
+    harbor_CellSlice at_berth = {&berth, 1};
+    harbor_DredgingAnswerListOrDredgingError plans = harbor_Chart_dredging_plans(chart, &request, at_berth, 800, at_berth);
+    CHECK(plans.kind == harbor_DredgingAnswerListOrDredgingError_ok);
+    CHECK(plans.ok.data[0].kind == harbor_DredgingAnswer_found);
+    const harbor_DredgingPlan *plan = &plans.ok.data[0].found;
+    CHECK(plan->volume_m3 == 1 && plan->shoals.size == 1 && plan->shoals.data[0].cuts.size == 1);
+    harbor_Cut cut = plan->shoals.data[0].cuts.data[0];
+    CHECK(cut.cell.column == 1 && cut.cell.row == 0 && cut.depth_cm == 700 && cut.cut_cm == 100);
+    harbor_drop_DredgingAnswerList(&plans.ok);
   }
   return NULL;
 }

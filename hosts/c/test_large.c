@@ -1,4 +1,4 @@
-// Plans passages through a harbor of real size, and prints how long each call takes.
+// Plans passages and dredging in a harbor of real size, and prints how long each call takes.
 // Usage: test_large [CELLS_PER_SIDE], which is at least 1000. A cell is 1 m on a side.
 #include <time.h>
 #include "check.h"
@@ -12,15 +12,20 @@ static void lap(const char *what) {
   last = now;
 }
 
+static const harbor_Request request = {
+  .entrance = {.column = 60, .row = 60},
+  .width_cm = WIDTH_CM,
+  .old_before = {.year = 2025, .month = 1, .day = 1},
+};
+
+static void place_berths(harbor_Cell berths[BERTHS], int side) {
+  for (int i = 0; i < BERTHS; i++) berths[i] = cell(side - 60, 60 + i * (side - 120) / BERTHS);
+}
+
 // Every berth is behind a bar down the middle of the harbor, which has to be what limits it.
 static void check_passages(const harbor_Chart *chart, int side, size_t berth_count, int32_t depth_cm) {
   harbor_Cell berths[BERTHS];
-  for (int i = 0; i < BERTHS; i++) berths[i] = cell(side - 60, 60 + i * (side - 120) / BERTHS);
-  harbor_Request request = {
-    .entrance = cell(60, 60),
-    .width_cm = WIDTH_CM,
-    .old_before = {.year = 2025, .month = 1, .day = 1},
-  };
+  place_berths(berths, side);
   harbor_AnswerListOrRequestError answers =
       harbor_Chart_passages(chart, &request, (harbor_CellSlice){berths, berth_count});
   CHECK(answers.kind == harbor_AnswerListOrRequestError_ok && answers.ok.size == berth_count);
@@ -33,6 +38,32 @@ static void check_passages(const harbor_Chart *chart, int side, size_t berth_cou
     CHECK(end.x == 2 * berths[i].column + 1 && end.y == 2 * berths[i].row + 1);
   }
   harbor_drop_AnswerList(&answers.ok);
+}
+
+// Checks each berth's cuts against the chart and its volume, and that it has this many of them.
+static void check_dredging(const harbor_Chart *chart, int side, int32_t depth_cm, size_t fewest, size_t most) {
+  harbor_Cell berths[BERTHS];
+  place_berths(berths, side);
+  harbor_DredgingAnswerListOrDredgingError answers = harbor_Chart_dredging_plans(
+      chart, &request, (harbor_CellSlice){berths, BERTHS}, depth_cm, (harbor_CellSlice){NULL, 0});
+  CHECK(answers.kind == harbor_DredgingAnswerListOrDredgingError_ok && answers.ok.size == BERTHS);
+  for (size_t i = 0; i < BERTHS; i++) {
+    CHECK(answers.ok.data[i].kind == harbor_DredgingAnswer_found);
+    const harbor_DredgingPlan *plan = &answers.ok.data[i].found;
+    size_t count = 0;
+    int64_t total_cm = 0;
+    for (size_t j = 0; j < plan->shoals.size; j++) {
+      const harbor_CutList *cuts = &plan->shoals.data[j].cuts;
+      for (const harbor_Cut *cut = cuts->data; cut < cuts->data + cuts->size; cut++) {
+        CHECK(cut->depth_cm == harbor_Chart_sounding(chart, &cut->cell).value.depth_cm);
+        CHECK(cut->cut_cm > 0 && cut->depth_cm + cut->cut_cm == depth_cm);
+        total_cm += cut->cut_cm;
+      }
+      count += cuts->size;
+    }
+    CHECK(fewest <= count && count <= most && plan->volume_m3 == (total_cm + 99) / 100);
+  }
+  harbor_drop_DredgingAnswerList(&answers.ok);
 }
 
 int main(int argc, char **argv) {
@@ -65,5 +96,13 @@ int main(int argc, char **argv) {
   lap("withdrawing a survey");
   check_passages(&chart, side, 1, 700);
   lap("one berth");
+
+  // Only the bar is too shallow, so the least work is a gap of exactly the vessel's width.
+  check_dredging(&chart, side, 1200, WIDTH_CM / 100, WIDTH_CM / 100);
+  lap("dredging the bar");
+
+  // This is the slow case, in which every move takes work.
+  check_dredging(&chart, side, 2 * side, (size_t)(side - 120) * WIDTH_CM / 100, (size_t)2 * side * WIDTH_CM / 100);
+  lap("dredging all the way");
   harbor_drop_Chart(&chart);
 }
