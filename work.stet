@@ -41,7 +41,9 @@ pub fn Site.work(self, from: Waypoint, move: Move) -> i128 {
   (column, row) = (from.x / 2, from.y / 2)
   var total: i128 = 0
   for offset in edge {
-    total += max(0, Int(@depth_cm) - @bed.cells[row + offset.rows][column + offset.columns])
+    // This has its own line, or it would be worked out in 128 bits too, which is slower.
+    cut = max(0, Int(@depth_cm) - @bed.cells[row + offset.rows][column + offset.columns])
+    total += cut
   }
 
   total
