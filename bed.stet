@@ -66,6 +66,18 @@ pub fn Bed.deepen(edit self, cell: Cell, depth: i32) {
 
 // Makes each of these cells impassable, if it's shallower than `depth`.
 pub fn Bed.close_if_shallower(edit self, cells: [Cell], depth: i32) {
+  proved require every cell in cells { @has(cell) }
+
+  claim never panics
+  claim @columns == old @columns and @rows == old @rows
+  claim every column: Int {
+    every row: Int {
+      before = (old self).depth(column, row)
+      is_listed = any cell in cells { cell.column == column and cell.row == row }
+      @depth(column, row) == if is_listed and before < depth { impassable } else { before }
+    }
+  }
+
   for cell in cells {
     edit held = @cells[cell.row][cell.column]
     if held < depth { held = impassable }

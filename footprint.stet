@@ -166,13 +166,26 @@ pub data Offset { columns: Int, rows: Int }
 pub fn Footprint.leading_edge(self, from: Waypoint, move: Move) -> List<Offset> {
   require 0 <= from.x <= 1, 0 <= from.y <= 1
 
+  claim never panics
+  claim @is_leading_edge(result, from.x, from.y, move)
+
   var edge = List<Offset>()
   to = from.after(move)
   rows = span_around(to.y, @radius())
   for row in rows.start..rows.end {
+    invariant edge.all_distinct(offset => offset) and every offset: Offset {
+      edge.has(offset) == (offset.rows < row and @meets(offset, from.x, from.y, move))
+    }
+
     now = @columns_in(to, row)
     before = @columns_in(from, row)
     for column in now.start..now.end {
+      invariant edge.all_distinct(offset => offset) and every offset: Offset {
+        edge.has(offset)
+          == ((offset.rows, offset.columns) < (row, column)
+            and @meets(offset, from.x, from.y, move))
+      }
+
       if not before.start <= column < before.end {
         edge.push(Offset { columns: column, rows: row })
       }
@@ -180,4 +193,16 @@ pub fn Footprint.leading_edge(self, from: Waypoint, move: Move) -> List<Offset> 
   }
 
   edge
+}
+
+pub spec fn Footprint.is_leading_edge(self, edge: [Offset], x: Int, y: Int, move: Move) -> Bool {
+  opaque
+  edge.all_distinct(offset => offset)
+    and every offset: Offset { edge.has(offset) == @meets(offset, x, y, move) }
+}
+
+// The cell at this offset from (0, 0) comes under the disc in a move from (x, y).
+pub spec fn Footprint.meets(self, offset: Offset, x: Int, y: Int, move: Move) -> Bool {
+  @covers(x + move.across, y + move.along, offset.columns, offset.rows)
+    and not @covers(x, y, offset.columns, offset.rows)
 }

@@ -83,6 +83,31 @@ pub spec fn Grid.depth(self, column: Int, row: Int) -> i32 {
   if @sounding(column, row) is some(shown) { shown.depth_cm } else { impassable }
 }
 
+// Each of the grid's cells, once.
+pub spec fn Grid.all_cells(self) -> List<Cell> {
+  opaque
+
+  claim result.all_distinct(cell => cell) and every cell: Cell { result.has(cell) == @has(cell) }
+
+  @cells_before(0, @rows)
+}
+
+pub spec fn Grid.cells_before(self, column: Int, row: Int) -> List<Cell> {
+  require 0 <= column <= @columns, 0 <= row, (row, column) <= (@rows, 0)
+  decreases (row, column)
+
+  claim result.all_distinct(cell => cell)
+  claim every cell: Cell {
+    result.has(cell) == (@has(cell) and (cell.row, cell.column) < (row, column))
+  }
+
+  if column > 0 {
+    return @cells_before(column - 1, row) + [Cell { column: i32(column - 1), row: i32(row) }]
+  }
+
+  if row > 0 { @cells_before(@columns, row - 1) } else { [] }
+}
+
 // Has `sounding` govern the cell, if it outranks what's there.
 pub fn Grid.offer(edit self, cell: Cell, sounding: Sounding) {
   require @has(cell)
