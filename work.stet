@@ -6,7 +6,7 @@ import ./bed as beds { Bed }
 import ./clearance
 import ./footprint { Footprint, Offset }
 import ./grid { Cell, Depth, Grid, impassable }
-import ./lattice { Field, Move, Waypoint }
+import ./lattice { Field, Move, Path, Waypoint, route_length }
 
 // What a request for dredging plans asks for, apart from where the routes go.
 pub data Job { depths: read Grid, vessel: Footprint, depth_cm: Depth, protected: [Cell] }
@@ -44,6 +44,33 @@ pub spec fn Job.work_at(self, point: Waypoint, previous: Waypoint?) -> Int {
   claim result >= 0
 
   @total_cut(@depths.all_cells().filter(cell => @vessel.newly_covers(point, previous, cell)))
+}
+
+pub spec fn Job.route_work(self, route: [Waypoint]) -> Int {
+  claim result >= 0
+
+  last = route.last() else return 0
+  @route_work(route[..route.size - 1]) + @work_at(last, route.get(route.size - 2))
+}
+
+pub spec fn Job.allows_route(self, route: [Waypoint], start: Waypoint, goal: Waypoint) -> Bool {
+  lattice.is_route(route, start, goal) and every point in route { @allows(point) }
+}
+
+pub spec fn Job.has_no_route(self, start: Waypoint, goal: Waypoint) -> Bool {
+  opaque
+  every path: Path { not @allows_route(path.points, start, goal) }
+}
+
+// No route that may be dredged takes less work, and none that takes as little is shorter.
+pub spec fn Job.is_cheapest(self, route: [Waypoint], start: Waypoint, goal: Waypoint) -> Bool {
+  opaque
+  every path: Path {
+    if @allows_route(path.points, start, goal) {
+      (@route_work(route), route_length(route))
+        <= (@route_work(path.points), route_length(path.points))
+    }
+  }
 }
 
 // A job, laid out for the search.
