@@ -1,11 +1,13 @@
 // A grid of harbor depths, assembled from overlapping surveys, that finds the deepest passage to
 // each berth and the shoal that limits it, and plans the dredging for a required depth.
 
+import ./cheapest
 import ./dredging { DredgingAnswer }
 import ./footprint { Footprint }
 import ./grid { Cell, Date, Grid, Positive, Sounding }
 import ./lattice { center_of }
 import ./passage { Answer }
+import ./plan_promises
 import ./promises
 import ./search
 import ./survey as surveys { Survey }
@@ -190,6 +192,45 @@ export fn Chart.dredging_plans(
   depth_cm: i32,
   protected_cells: [Cell],
 ) -> List<DredgingAnswer> fails DredgingError {
+  claim never panics except [cheapest.cost_is_too_great]
+  claim terminates
+  claim succeeds
+    == (request.width_cm > 0
+      and request.old_before.is_valid()
+      and @depths.has(request.entrance)
+      and berths.all(berth => @depths.has(berth))
+      and depth_cm > i32.min_value()
+      and protected_cells.all(cell => @depths.has(cell)))
+  claim if succeeds {
+    disc = Footprint(request.width_cm, @cell_cm)
+    asked = Job { depths: @depths, vessel: disc, depth_cm, protected: protected_cells }
+    start = center_of(request.entrance)
+    result.size == berths.size and every i, answer in result {
+      plan_promises.is_right(
+        answer,
+        asked,
+        @cell_cm,
+        start,
+        center_of(berths[i]),
+        request.old_before,
+      )
+    }
+  }
+
+  claim if fails :invalid_request(reason) {
+    match reason {
+      :invalid_width => request.width_cm < 1
+      :invalid_date => not request.old_before.is_valid()
+      :entrance_off_chart => not @depths.has(request.entrance)
+      :berth_off_chart(index) => berths.find_where(berth => not @depths.has(berth)) == index
+    }
+  }
+
+  claim if fails :invalid_depth { depth_cm == i32.min_value() }
+  claim if fails :protected_off_chart(index) {
+    protected_cells.find_where(cell => not @depths.has(cell)) == index
+  }
+
   if request.refusal(berths, @depths) is some(reason) { fail :invalid_request(reason) }
   if depth_cm == grid.impassable { fail :invalid_depth }
   if protected_cells.find_where(cell => not @depths.has(cell)) is some(index) {

@@ -57,10 +57,10 @@ pub fn find_all(
 
 // The work that all of a request's berths share.
 pub type Approach {
-  depths: read Grid,
+  pub readonly depths: read Grid,
   bed: Bed,
-  vessel: Footprint,
-  start: Waypoint,
+  pub readonly vessel: Footprint,
+  pub readonly start: Waypoint,
   // The least depth under the vessel at each waypoint.
   least: Field<i32>,
   // The depth of the deepest route from the start to each waypoint.
@@ -73,6 +73,12 @@ pub type Approach {
 
 // Returns none if the vessel doesn't fit at the start.
 pub fn Approach.of(depths: Grid, vessel: Footprint, start: Waypoint) -> Approach? {
+  claim never panics
+  claim (result is not none) == promises.has_depth(start, depths, vessel, promises.surveyed)
+  claim if result is some(made) {
+    identical(made.depths, depths) and made.vessel == vessel and made.start == start
+  }
+
   bed = Bed(depths)
   least = clearance.least_depths(bed, vessel)
   if least.at(start) == impassable { return none }
@@ -81,9 +87,18 @@ pub fn Approach.of(depths: Grid, vessel: Footprint, start: Waypoint) -> Approach
   Approach { depths, bed, vessel, start, least, deepest }
 }
 
-pub fn Approach.fits_at(self, point: Waypoint) -> Bool { @least.at(point) > impassable }
+pub fn Approach.fits_at(self, point: Waypoint) -> Bool {
+  claim result == promises.has_depth(point, @depths, @vessel, promises.surveyed)
 
-pub fn Approach.reaches(self, goal: Waypoint) -> Bool { @deepest.at(goal) > impassable }
+  @least.at(point) > impassable
+}
+
+pub fn Approach.reaches(self, goal: Waypoint) -> Bool {
+  claim result == not promises.has_no_route(@depths, @vessel, @start, goal, promises.surveyed)
+
+  proof none_is_deeper(self, goal, @deepest.at(goal))
+  @deepest.at(goal) > impassable
+}
 
 spec fn Approach.is_right(self, answer: Answer, goal: Waypoint, old_before: Date) -> Bool {
   promises.is_right(answer, @depths, @vessel, @start, goal, old_before)

@@ -30,7 +30,7 @@ pub spec fn is_before(a: Date, b: Date) -> Bool {
 }
 
 // Every surveyed cell is at least this deep, and no other cell is.
-const surveyed: Int = impassable + 1
+pub const surveyed: Int = impassable + 1
 
 pub spec fn is_right(
   answer: Answer,

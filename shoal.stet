@@ -11,9 +11,9 @@ import ./clearance
 import ./footprint { Footprint }
 import ./grid { Cell, Depth, Grid, impassable }
 import ./lattice { Field, Path, Waypoint, is_route }
-import ./passage
 import ./promises
 import ./search
+import ./sweep { Sweep }
 
 // A deepest route, and the water that it crosses.
 pub data Crossing {
@@ -63,52 +63,17 @@ pub fn Crossing.limiting_cell(self, edit latest: Trial?) -> Cell {
 }
 
 fn Crossing.shallowest_cells(self) -> List<Cell> {
-  proved require promises.keeps_depth(@route, @depths, @vessel, impassable + 1)
+  proved require promises.keeps_depth(@route, @depths, @vessel, @depth_cm)
 
   claim never panics
   claim promises.are_shallowest(result, @route, @depths, @vessel, @depth_cm)
 
-  var found = Set<Cell>()
-  for index, point in @route {
-    // The set has the shallowest cells so far, in the order that the vessel met them.
-    invariant @are_in_order(found.keys()) and every cell: Cell {
-      found.has(cell) == (@steps_to(cell) < index and @depths.at(cell)?.depth_cm == @depth_cm)
-    }
-
-    proof passage.surveyed_water_has_room(@depths, @vessel, point)
-    @note_shallowest(@vessel.new_cells(point, @route.get(index - 1)), index, edit found)
-  }
-
-  found.keys()
-}
-
-fn Crossing.note_shallowest(self, cells: [Cell], steps: Int, edit found: Set<Cell>) {
-  proved require footprint.are_in_order(cells), @are_in_order(found.keys())
-  proved require every cell in cells { @steps_to(cell) <= steps }
-  proved require every cell: Cell {
-    if @steps_to(cell) == steps { cells.has(cell) }
-  }
-
-  proved require every cell: Cell {
-    found.has(cell) == (@steps_to(cell) < steps and @depths.at(cell)?.depth_cm == @depth_cm)
-  }
-
-  claim never panics
-  claim @are_in_order(found.keys())
-  claim every cell: Cell {
-    found.has(cell) == (@steps_to(cell) <= steps and @depths.at(cell)?.depth_cm == @depth_cm)
-  }
-
-  for done, cell in cells {
-    invariant @are_in_order(found.keys())
-    invariant every other: Cell {
-      found.has(other)
-        == ((old found).has(other)
-          or (cells[..done].has(other) and @depths.at(other)?.depth_cm == @depth_cm))
-    }
-
-    if @depths.at(cell)?.depth_cm == @depth_cm { found.add(cell) }
-  }
+  Sweep {
+    depths: @depths,
+    vessel: @vessel,
+    route: @route,
+    depth_cm: Int(@depth_cm) + 1,
+  }.shallow_cells()
 }
 
 const top_rank = i32.max_value()

@@ -2,12 +2,6 @@
 
 part of shoal
 
-spec fn Crossing.steps_to(self, cell: Cell) -> Int { promises.steps_to(cell, @route, @vessel) }
-
-spec fn Crossing.are_in_order(self, cells: [Cell]) -> Bool {
-  cells.strictly_sorted((a, b) => promises.is_met_before(a, b, @route, @vessel))
-}
-
 spec fn Crossing.dredging_deepens(self, cells: [Cell], first: Int) -> Bool {
   promises.dredging_deepens(cells, first, @route, @depths, @vessel, @depth_cm)
 }
