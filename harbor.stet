@@ -1,12 +1,15 @@
 // A grid of harbor depths, assembled from overlapping surveys, that finds the deepest passage to
 // each berth and the shoal that limits it, and plans the dredging for a required depth.
 
+part plan_laws, proofs/plan_laws
+
 import ./cheapest
-import ./dredging { DredgingAnswer }
+import ./dredging { DredgingAnswer, DredgingPlan }
 import ./footprint { Footprint }
 import ./grid { Cell, Date, Grid, Positive, Sounding }
-import ./lattice { center_of }
+import ./lattice { Path, Waypoint, center_of, is_route }
 import ./passage { Answer }
+import ./patches
 import ./plan_promises
 import ./promises
 import ./search
