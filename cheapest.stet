@@ -103,7 +103,6 @@ fn relax(from: Visit, site: Site, edit costs: Field<Cost>, edit queue: Heap<Visi
 
   for done, move in Move.all {
     invariant same_shape(costs, site.least) and is_heap(queue.items(), is_cheaper)
-    invariant total(costs) + queue.size <= total(old costs) + old queue.size
     invariant savings_come_from(from, site.job, old costs, costs)
     invariant savings_are_queued(from, old costs, costs, (old queue).items(), queue.items())
     invariant every to: Waypoint {

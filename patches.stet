@@ -69,18 +69,11 @@ pub fn group(cells: [Cell]) -> List<List<Cell>> {
     }
 
     invariant every i in 0..done { not ungrouped.has(cells[i]) }
-    invariant every patch in patches { is_one_piece(patch) and footprint.are_in_order(patch) }
     invariant every patch in patches { is_finished(patch, cells, ungrouped) }
-    invariant every j in 0..patches.size {
-      every i in 0..j {
-        are_apart(patches[i], patches[j]) and starts_before(patches[i], patches[j], cells)
-      }
-    }
 
     if not ungrouped.has(cell) { continue }
     spec before = ungrouped
     patch = take_patch(cell, edit ungrouped)
-    prove is_finished(patch, cells, ungrouped)
     prove every earlier in patches {
       are_apart(earlier, patch)
         and starts_before(earlier, patch, cells)
@@ -114,14 +107,11 @@ fn take_patch(first: Cell, edit ungrouped: Set<Cell>) -> List<Cell> {
   var patch: List<Cell> = [first], done = 0
   ungrouped.swap_remove(first)
   while done < patch.size {
-    invariant 0 <= done <= patch.size
-      and patch.has(first)
-      and grows_outward(patch)
-      and are_taken_once(patch, ungrouped)
     invariant every cell: Cell {
       (old ungrouped).has(cell) == (ungrouped.has(cell) or patch.has(cell))
     }
 
+    // The cells that are done have had all their neighbors taken.
     invariant every i in 0..done { touches_none(patch[i], ungrouped) }
     decreases ungrouped.size + patch.size - done
 

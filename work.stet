@@ -134,10 +134,7 @@ fn sum_cuts(bed: Bed, depth_cm: Depth, edge: [Offset], column: Int, row: Int) ->
   claim result == edge_cut(bed, depth_cm, edge, column, row) and result <= 1 << 100
 
   var total: i128 = 0
-  for done, offset in edge {
-    invariant total == edge_cut(bed, depth_cm, edge[..done], column, row)
-      and 0 <= total <= done << 32
-
+  for offset in edge {
     // This has its own line, or it would be worked out in 128 bits too, which is slower.
     cut = max(0, Int(depth_cm) - bed.cells[row + offset.rows][column + offset.columns])
     total += cut

@@ -121,15 +121,6 @@ proof fn relaxing_keeps_origins(
 
   prove every point: Waypoint {
     if point != start and after.at(point) != unreached { has_origin(point, job, after) }
-  } by {
-    if after.at(point) == before.at(point) {
-      prove has_origin(point, job, before)
-      prove every origin: Waypoint {
-        if comes_from(point, origin, job, before) { comes_from(point, origin, job, after) }
-      }
-    } else {
-      prove comes_from(point, from.point, job, after)
-    }
   }
 }
 

@@ -42,10 +42,4 @@ proof fn grown_is_one_piece(order: List<Cell>, patch: [Cell]) {
 pub proof fn a_piece_has_a_cell(patch: [Cell]) {
   require is_one_piece(patch)
   claim patch.size > 0
-
-  prove every order: List<Cell> {
-    if grows_outward(order) { order.size > 0 and order.has(order[0]) }
-  }
-
-  unfold is_one_piece(patch)
 }

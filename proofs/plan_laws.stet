@@ -48,11 +48,6 @@ proof fn survey_shows_the_cuts(
 
   claim after.depths.depth(cell.column, cell.row)
     == if is_cut(cell, plan) { depth_cm } else { before.depths.depth(cell.column, cell.row) }
-
-  prove survey.is_heeded(after.depths)
-    and every held in before.surveys { held.is_heeded(after.depths) }
-  prove if not is_cut(cell, plan) { after.depths.at(cell) == before.depths.at(cell) }
-  prove if is_cut(cell, plan) { after.depths.at(cell)?.depth_cm == depth_cm }
 }
 
 proof fn dredged_route_is_deep(job: Job, route: [Waypoint], dredged: Grid) {
@@ -67,20 +62,6 @@ proof fn dredged_route_is_deep(job: Job, route: [Waypoint], dredged: Grid) {
   }
 
   claim promises.keeps_depth(route, dredged, job.vessel, job.depth_cm)
-
-  prove every point in route {
-    every column: Int {
-      every row: Int {
-        if job.vessel.covers(point.x, point.y, column, row) {
-          dredged.depth(column, row) >= job.depth_cm
-        }
-      }
-    }
-  } by {
-    prove job.may_cross(column, row)
-    cell = Cell { column: i32(column), row: i32(row) }
-    prove plan_promises.needs_cut(cell, route, job) == (job.cut(cell) > 0)
-  }
 }
 
 proof fn passage_is_as_deep(
@@ -212,24 +193,16 @@ proof fn obstacles_agree(
   claim have_the_same_obstacle(planned, answer)
 
   is_cut_off = promises.has_no_route(job.depths, job.vessel, start, goal, promises.surveyed)
-  prove is_cut_off
-    or (promises.has_depth(start, job.depths, job.vessel, promises.surveyed)
-      and promises.has_depth(goal, job.depths, job.vessel, promises.surveyed))
   prove every path: Path {
     if job.allows_route(path.points, start, goal) { not is_cut_off }
   } by {
     allowed_route_is_surveyed(job, path, start, goal)
   }
 
-  if planned is :found(plan) {
-    allowed_route_is_surveyed(job, Path { points: plan.route }, start, goal)
-  }
-
   if answer is :found(found) {
     deepest = Path { points: found.route }
     prove is_route(deepest.points, start, goal)
       and promises.keeps_depth(deepest.points, job.depths, job.vessel, promises.surveyed)
-    prove not is_cut_off
   }
 }
 

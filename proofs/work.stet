@@ -40,7 +40,6 @@ pub proof fn fewer_cells_cut_no_more(job: Job, few: [Cell], many: [Cell]) {
 
   if few.last() is some(last) and many.find(last) is some(index) {
     fewer_cells_cut_no_more(job, few[..few.size - 1], many.without(index))
-    sum_without(many, index, cell => job.cut(cell))
   }
 }
 
@@ -56,10 +55,6 @@ pub proof fn same_cells_same_cut(job: Job, a: [Cell], b: [Cell]) {
 proof fn deep_water_takes_no_work(site: Site, from: Waypoint, to: Waypoint) {
   require site.least.at(to) >= site.job.depth_cm
   claim site.job.work_at(to, from) == 0
-
-  prove every cell: Cell {
-    if site.job.vessel.newly_covers(to, from, cell) { site.job.cut(cell) == 0 }
-  }
 
   unfold site.job.work_at(to, from)
 }
@@ -80,13 +75,22 @@ proof fn edge_moves_with_the_vessel(vessel: Footprint, from: Waypoint, move: Mov
   claim vessel.meets(offset, from.x % 2, from.x % 2, move)
     == (vessel.covers(from.x + move.across, from.y + move.along, column, row)
       and not vessel.covers(from.x, from.y, column, row))
+}
 
-  prove footprint.gap(from.x, column) == footprint.gap(from.x % 2, offset.columns)
-  prove footprint.gap(from.y, row) == footprint.gap(from.x % 2, offset.rows)
-  prove footprint.gap(from.x + move.across, column)
-    == footprint.gap(from.x % 2 + move.across, offset.columns)
-  prove footprint.gap(from.y + move.along, row)
-    == footprint.gap(from.x % 2 + move.along, offset.rows)
+proof fn bed_has_the_cuts(bed: Bed, job: Job, edge: [Offset], from: Waypoint) {
+  require is_bed_of(bed, job)
+  require every offset in edge {
+    job.may_cross(from.x / 2 + offset.columns, from.y / 2 + offset.rows)
+  }
+
+  claim job.total_cut(edge.map(offset => cell_at(offset, from)))
+    == edge_cut(bed, job.depth_cm, edge, from.x / 2, from.y / 2)
+
+  // The two sums agree term by term.
+  prove every offset in edge {
+    job.cut(cell_at(offset, from))
+      == max(0, job.depth_cm - bed.depth(from.x / 2 + offset.columns, from.y / 2 + offset.rows))
+  }
 }
 
 proof fn edge_has_the_work(site: Site, from: Waypoint, move: Move, edge: [Offset]) {
@@ -127,6 +131,6 @@ proof fn edge_has_the_work(site: Site, from: Waypoint, move: Move, edge: [Offset
     cells,
     job.depths.all_cells().filter(cell => job.vessel.newly_covers(to, from, cell)),
   )
-  prove job.total_cut(cells) == edge_cut(site.bed, job.depth_cm, edge, from.x / 2, from.y / 2)
+  bed_has_the_cuts(site.bed, job, edge, from)
   unfold job.work_at(to, from)
 }
