@@ -1,6 +1,6 @@
 # Harbor Depth Chart
 
-A library for C programs. It assembles a grid of harbor depths from overlapping, dated surveys. Given the width of water that a vessel needs, it finds the deepest route from the entrance to each berth, the cell that limits it, and the old surveys that it relies on. The caller keeps the files and maps.
+A library for C programs. It assembles a grid of harbor depths from overlapping, dated surveys. Given the width of water that a vessel needs, it finds the deepest route from the entrance to each berth, the cell that limits it, and the old surveys that it relies on. Given a required depth too, it plans what to dredge. The caller keeps the files and maps.
 
 ## Build it, and run the demo
 
@@ -76,21 +76,70 @@ int main(void) {
 }
 ```
 
-The other two calls are `harbor_Chart_withdraw(&chart, id)`, and `harbor_Chart_sounding(&chart, &cell)` for a cell's depth and the survey that governs it. out/harbor.h describes every type and refusal.
+Two more calls are `harbor_Chart_withdraw(&chart, id)`, and `harbor_Chart_sounding(&chart, &cell)` for a cell's depth and the survey that governs it. out/harbor.h describes every type and refusal.
 
 - **Depths** are whole centimeters below one datum, and negative on a bank that dries. A passage is returned however shallow it is, so compare its depth with the draft and the tide. Leave land out of your surveys.
+- **Of two surveys from one day,** the shallower reading governs. So a survey taken after dredging only replaces one from an earlier day. To replace one from the same day, withdraw that one.
 - **The vessel** is a disc as wide as its clearance. It's centered on the entrance's cell at the start, and on the berth's at the end, so both have to be half that width from quays and from the chart's edge.
 - **A route** runs through the centers and corners of cells, in eight directions. Its waypoints count half cells, so one is `x * cell_cm / 2` centimeters from the chart's edge. A slanting or winding channel that only just fits the vessel can be missed. In trials, a gap had to be up to 0.7 of a cell wider than the vessel, so smaller cells miss less.
 - **Check for survey dates in the future** before you add a survey. The library has no clock, so it doesn't refuse them. A survey whose year is mistyped as 2062 governs its cells until it's withdrawn, hides any shoal that's surveyed there in the meantime, and isn't reported as old. A vessel could be sent over that shoal.
 - **Bad input** is refused, and changes nothing.
-- **Running out of memory** ends the process, unless the call is inside `harbor_TRY` (out/harbor_rt.h). If an add or a withdrawal stops there, its chart is lost, and may show false depths. Don't use or drop it, and build another from your files. A chart survives a `harbor_Chart_passages` that stops, if the heap that you gave `harbor_TRY` is NULL. With any other heap, all that was made with it is lost.
+- **Running out of memory** ends the process, unless the call is inside `harbor_TRY` (out/harbor_rt.h). If an add or a withdrawal stops there, its chart is lost, and may show false depths. Don't use or drop it, and build another from your files. A chart survives a request for passages or dredging plans that stops, if the heap that you gave `harbor_TRY` is NULL. With any other heap, all that was made with it is lost.
 - **Threads** may read one chart at once, but nothing else may use it during an add or a withdrawal.
 
 On 2,000 by 2,000 cells of open water, with a vessel 100 cells wide, ten berths behind one shoal took under 3 s and 380 MB, and on 6,000 by 6,000, 31 s and 3.3 GB. Berths that cross different shoals share less work: ten with a depth each took 14 s on the smaller chart. An add checks the id of every survey, so adding 100,000 small ones took 8 s. A withdrawal rereads all the surveys that remain, at some 70 million readings a second.
 
+## Plan the dredging
+
+`harbor_Chart_dredging_plans` takes the same request and berths, a required depth, and the protected cells, such as those over a pipeline. It plans each berth on its own, so two berths' volumes may include the same cuts. It never changes the chart. To try it, put this in the example above, before the chart is dropped:
+
+```c
+  harbor_Cell pipeline = {.column = 0, .row = 0};
+  harbor_DredgingAnswerListOrDredgingError plans = harbor_Chart_dredging_plans(
+      &chart, &request, (harbor_CellSlice){&berth, 1}, 1200, (harbor_CellSlice){&pipeline, 1});
+  if (plans.kind != harbor_DredgingAnswerListOrDredgingError_ok) return 1;
+
+  if (plans.ok.data[0].kind == harbor_DredgingAnswer_found) {
+    const harbor_DredgingPlan *plan = &plans.ok.data[0].found;
+    // Prints "6250 m3, shoals: 1".
+    printf("%lld m3, shoals: %zu\n", (long long)plan->volume_m3, plan->shoals.size);
+  } else {
+    puts("no plan");
+  }
+
+  harbor_drop_DredgingAnswerList(&plans.ok);
+```
+
+- **A cell's cut** is the required depth less its own, if it's shallower. Unsurveyed water is never crossed or dredged, and a protected cell is crossed only if it needs no cut.
+- **The route** has the least work, and of those it's a shortest. Work is the sum of the cuts under the vessel at the entrance and, at each later waypoint, of those that weren't under it at the one before.
+- **The least work isn't always the least volume.** A cell that the vessel leaves and meets again, as at a tight bend, counts twice in choosing the route, though only once in the plan. So a route with less to dredge can be passed over.
+- **A plan** has the route, the old surveys that it relies on, and the cuts. Cuts that touch by a side or a corner form a shoal, and shoals come in the order that the vessel meets them. Each shoal's volume, and the plan's, is summed exactly and then rounded up to whole cubic meters, so the shoals can add up to more than the plan.
+- **Without a plan,** a berth is blocked or unreachable just as for a passage. Otherwise the answer is `protected` if every route needs a protected cell cut, or `too_much` if the volume doesn't fit an int64_t.
+
+In the planner, `protect COLUMN ROW` holds from then on, and `dredge COLUMN ROW WIDTH_CM DATE DEPTH_CM` plans every berth. At the end of the demo, 11 m takes 1,388 m³ by the south channel. This is the plan once a pipeline there is protected, where `X` is a cut and `P` is protected. A shoal's place is its first cell, by row and then column.
+
+```text
+Phosphates, width 5000 cm, depth 1100 cm: dredge 15960 m3
+  shoal at (8, 2): 15 cells, 15960 m3
+  relies on old survey 1 of 2019-05-14
+  ......##########################
+  ......##########..........######
+  ........XXXXX.............######
+  ....ooooXXXXXooooooooooo..######
+  ...oo...XXXXX.............######
+  ..oo..########....#####.########
+  ......########....#####.########
+  .........:P.......###.........##
+  .........:P.......###.........##
+  .........:P.......###.........##
+  ......##########################
+```
+
+On 2,000 by 2,000 cells, with a vessel 100 cells wide, ten berths behind one bar took 4 s and 450 MB. With every cell too shallow they took 12 to 20 s and 520 MB, and on 4,000 by 4,000, 66 s and 1.9 GB. At the end of a shallow channel that winds through all of the smaller chart, they took 17 s and 1.2 GB.
+
 ## What's proved
 
-These hold for charts of any size, after any adds and withdrawals. The claims are on the exports in harbor.stet, and promises.stet has the exact wording for an answer.
+These hold for charts of any size, after any adds and withdrawals. The claims are on the exports in harbor.stet, and promises.stet and plan_promises.stet have the exact wording for an answer. plan_laws.stet compares plans with passages.
 
 **The chart**
 - The depth that C reads for a cell is the shallowest reading from the newest surveys that measured it, and there's none if no survey did. Of two surveys that tie, the lower id is named. Routes are planned on the same depths.
@@ -98,7 +147,7 @@ These hold for charts of any size, after any adds and withdrawals. The claims ar
 
 **Refusals**
 - A survey is accepted exactly when its id is new, its date is valid, and its readings are on the chart and not INT32_MIN. A refused one changes nothing.
-- A request is answered exactly when its width is positive, its date is valid, and its entrance and berths are on the chart.
+- A request is answered exactly when its width is positive, its date is valid, and its entrance and berths are on the chart. One for dredging plans also needs a depth that isn't INT32_MIN, and its protected cells on the chart.
 - A date is valid exactly when it's a day of the Gregorian calendar in the years 0 to 9999.
 - A refusal gives a true reason, and its index is that of the first reading or berth with that fault. If the input has several faults, which of them is named isn't promised.
 
@@ -108,7 +157,16 @@ These hold for charts of any size, after any adds and withdrawals. The claims ar
 - The limiting cell is in the clearance width, and has exactly the passage's depth. If several cells there do, it's the first along the route that has to be dredged: dredging it and the later ones opens a deeper route, and dredging only the later ones doesn't. Cells that the vessel meets together count in order of row, and then of column.
 - The old surveys are exactly those from before the given date that govern a cell in the clearance width. Each is listed once, oldest first, and then by id.
 
-**Every call finishes, and doesn't stop the caller's program,** given enough memory. The one check left to run time that could stop it is that a route's length fits in 64 bits. Failing it would take some 10^17 waypoints.
+**Dredging plans**
+- Once a survey shows just a plan's cells at the required depth, and is newer than those that governed them, that berth's passage is at least that deep.
+- A berth gets a plan with no cuts exactly when its passage is already that deep.
+- No plan cuts a protected cell or crosses unsurveyed water.
+- A plan's route joins the entrance to the berth. Of the routes that keep to surveyed water and need no protected cell cut, none takes less work, and none that takes as little is shorter.
+- A plan lists exactly the cells in the clearance width that need a cut, each once, with its depth and its cut. Each shoal is in one piece, with its cells by row and then column. No two shoals touch, and they come in the order that the vessel meets them.
+- Each volume is the exact one, rounded up. The old surveys follow the same rule as a passage's.
+- An end is called blocked, or a berth unreachable, exactly when it is for a passage. The answer is `protected` exactly when there are routes and they all need a protected cell cut. It's `too_much` only if a best route's volume doesn't fit.
+
+**Every call finishes, and doesn't stop the caller's program,** given enough memory. The only checks left to run time that could stop it are that a route's length fits in 64 bits, and its work in 128. Failing them would take some 10^17 waypoints, or 10^28 cuts.
 
 ### Where the proofs stop
 - Routes are compared only with others through centers and corners. In their lengths, half a cell's diagonal counts as 70/99 of a cell.
@@ -117,7 +175,7 @@ These hold for charts of any size, after any adds and withdrawals. The claims ar
 - The proofs are of the Stet code. They assume that C passes valid pointers and sizes, and keeps to the rule on threads.
 
 ### Only tested
-- Which of several equally short routes is returned, and that a berth gets the same one alone as with other berths.
+- Which of several equally good routes is returned, for a passage or a plan, and that a berth gets the same one alone as with other berths.
 - The C interface, threads that share a chart, and the planner. test/hosts.sh runs the programs in hosts/c/, one of them on 2,000 by 2,000 cells.
 
-In case a claim itself is wrong, answers are also compared with two slow models. tests/histories.tests adds and withdraws random surveys in harbors of up to 28 by 28 or 130 by 6 cells, with six sizes of cell, and checks every cell and every part of each answer. passage.tests sweeps a vessel between its waypoints, on grids of up to 9 by 9.
+In case a claim itself is wrong, answers are also compared with two slow models. tests/histories.tests adds and withdraws random surveys in harbors of up to 28 by 28 or 130 by 6 cells, with six sizes of cell, and checks every cell and every part of each answer. tests/random_plans.tests does the same for dredging plans. passage.tests sweeps a vessel between its waypoints, on grids of up to 9 by 9.
