@@ -149,7 +149,7 @@ These hold for charts of any size, after any adds and withdrawals. The claims ar
 - A survey is accepted exactly when its id is new, its date is valid, and its readings are on the chart and not INT32_MIN. A refused one changes nothing.
 - A request is answered exactly when its width is positive, its date is valid, and its entrance and berths are on the chart. One for dredging plans also needs a depth that isn't INT32_MIN, and its protected cells on the chart.
 - A date is valid exactly when it's a day of the Gregorian calendar in the years 0 to 9999.
-- A refusal gives a true reason, and its index is that of the first reading or berth with that fault. If the input has several faults, which of them is named isn't promised.
+- A refusal gives a true reason, and its index is that of the first reading, berth or protected cell with that fault. If the input has several faults, which of them is named isn't promised.
 
 **Passages**
 - A route joins the entrance to the berth. Every cell in its clearance width, at the waypoints and between them, is surveyed and at least as deep as the passage.
