@@ -28,6 +28,12 @@ pub type SurveyError =
   // The reading at this index has the depth INT32_MIN, which is reserved for unsurveyed water.
   | invalid_depth(Size)
 
+// Why a survey wasn't corrected.
+pub type CorrectionError =
+  | no_such_survey
+  // The reading at this index would be outside -INT32_MAX to INT32_MAX.
+  | invalid_depth(Size)
+
 pub data Request {
   // The cell in whose center the vessel starts.
   entrance: Cell,
@@ -141,6 +147,18 @@ export fn Chart.withdraw(edit self, survey_id: Int) -> Bool {
   @depths.erase(survey_id)
   surveys.lay_all(@surveys, edit @depths)
   true
+}
+
+// Adds `amount_cm` to each of a survey's readings, as when it was reduced with the wrong tide. The
+// survey keeps its id and its date. A correction that's refused changes nothing.
+export fn Chart.correct(edit self, survey_id: Int, amount_cm: i32) fails CorrectionError {
+  at = @surveys.find_where(survey => survey.id == survey_id) else fail :no_such_survey
+  if @surveys[at].find_uncorrectable(amount_cm) is some(index) { fail :invalid_depth(index) }
+  @surveys[at].correct(amount_cm)
+
+  // Every survey is laid again, since another from the same day may now be the shallower.
+  @depths.erase(survey_id)
+  surveys.lay_all(@surveys, edit @depths)
 }
 
 // Returns a cell's depth and the survey that governs it, or none if the cell is unsurveyed or off

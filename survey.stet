@@ -12,6 +12,22 @@ pub fn Survey.sounding(self, reading: Reading) -> Sounding {
   Sounding { survey_id: @id, date: @date, depth_cm: reading.depth_cm }
 }
 
+// Returns the index of the first reading that would have no real depth with this much added.
+pub fn Survey.find_uncorrectable(self, amount_cm: i32) -> Size? {
+  @readings.find_where(reading => not reading.can_take(amount_cm))
+}
+
+fn Reading.can_take(self, amount_cm: i32) -> Bool {
+  impassable < Int(@depth_cm) + amount_cm <= i32.max_value()
+}
+
+// Adds the amount to each reading.
+pub fn Survey.correct(edit self, amount_cm: i32) {
+  proved require @find_uncorrectable(amount_cm) is none
+
+  for edit reading in @readings { reading.depth_cm += amount_cm }
+}
+
 // The sounding is one of this survey's readings of the cell.
 pub spec fn Survey.measured(self, cell: Cell, sounding: Sounding) -> Bool {
   sounding.survey_id == @id and sounding.date == @date and any reading in @readings {

@@ -6,12 +6,12 @@ import ../harbor { Chart, Request }
 import ../passage { OldSurvey, Passage }
 import ../survey { Reading, Survey }
 
-fn at(column: i32, row: i32) -> Cell { Cell { column, row } }
+pub fn at(column: i32, row: i32) -> Cell { Cell { column, row } }
 
-const march_2026 = Date { year: 2026, month: 3, day: 2 }
+pub const march_2026 = Date { year: 2026, month: 3, day: 2 }
 
 // Each row has depths in centimeters, and a dot for a cell that wasn't measured.
-fn written(id: Int, date: Date, rows: [Str]) -> Survey {
+pub fn written(id: Int, date: Date, rows: [Str]) -> Survey {
   var readings = List<Reading>()
   for row, line in rows {
     for column, word in line.words().list() {
@@ -23,15 +23,15 @@ fn written(id: Int, date: Date, rows: [Str]) -> Survey {
   Survey { id, date, readings }
 }
 
-fn chart_of(rows: [Str], cell_cm: i32 = 1000) -> Chart {
+pub fn chart_of(rows: [Str], cell_cm: i32 = 1000) -> Chart {
   var chart = Chart.new(i32(rows[0].words().count()), i32(rows.size), cell_cm)
   chart.add(written(1, march_2026, rows))
   chart
 }
 
-data Trip { chart: Chart, entrance: Cell, berth: Cell, width_cm: i32 = 1000 }
+pub data Trip { chart: Chart, entrance: Cell, berth: Cell, width_cm: i32 = 1000 }
 
-fn Trip.request(self) -> Request {
+pub fn Trip.request(self) -> Request {
   old_before = Date { year: 2025, month: 1, day: 1 }
   Request { entrance: @entrance, width_cm: @width_cm, old_before }
 }
@@ -40,12 +40,12 @@ fn Trip.ask(self, depth_cm: i32, protected: [Cell] = []) -> DredgingAnswer {
   @chart.dredging_plans(@request(), [@berth], depth_cm, protected)[0]
 }
 
-fn Trip.plan(self, depth_cm: i32, protected: [Cell] = []) -> DredgingPlan {
+pub fn Trip.plan(self, depth_cm: i32, protected: [Cell] = []) -> DredgingPlan {
   :found(plan) = @ask(depth_cm, protected) else panic("there's no plan")
   plan
 }
 
-fn Trip.passage(self) -> Passage {
+pub fn Trip.passage(self) -> Passage {
   :found(found) = @chart.passages(@request(), [@berth])[0] else panic("there's no passage")
   found
 }
@@ -61,7 +61,7 @@ fn summary(plan: DredgingPlan) -> Text {
   text
 }
 
-const two_bars = "1400 1150 1400 1160 1100 1400"
+pub const two_bars = "1400 1150 1400 1160 1100 1400"
 
 test "two bars are two shoals, in the order that the vessel meets them" {
   trip = Trip { chart: chart_of([two_bars]), entrance: at(0, 0), berth: at(5, 0) }
@@ -91,7 +91,7 @@ test "a survey of the finished cuts leaves nothing to dredge, until it's withdra
   expect trip.plan(1200) == first
 }
 
-fn around_an_island() -> Trip {
+pub fn around_an_island() -> Trip {
   chart =
     chart_of(["1400 1400  900 1400 1400", "1400    .    .    . 1400", "1400 1000 1000 1000 1400"])
   Trip { chart, entrance: at(0, 1), berth: at(4, 1) }
