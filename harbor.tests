@@ -116,7 +116,7 @@ test "withdrawing a survey uncovers what was under it, and frees its id" {
 
 // With so few values, generated surveys often overlap and tie.
 type Few = u8 where it < 3
-type Change = add(Few, Few, List<(Few, Few)>) | withdraw(Few)
+type Change = add(Few, Few, List<(Few, Few)>) | correct(Few, Few) | withdraw(Few)
 
 test "after any changes, a chart is the one that its remaining surveys would make" (
   changes: List<Change>,
@@ -132,6 +132,15 @@ test "after any changes, a chart is the one that its remaining surveys would mak
         } else {
           chart.add(survey)
           kept.push(survey)
+        }
+      }
+      :correct(id, choice) => {
+        amount_cm = i32(choice) - 1
+        if edit kept.first_where(held => held.id == id) is some(survey) {
+          chart.correct(id, amount_cm)
+          for edit reading in survey.readings { reading.depth_cm += amount_cm }
+        } else {
+          expect chart.correct(id, amount_cm) fails :no_such_survey
         }
       }
       :withdraw(id) => {

@@ -1,4 +1,5 @@
-// Adds and withdraws random surveys, and compares what the exports say with the plain model.
+// Adds, corrects and withdraws random surveys, and compares what the exports say with the plain
+// model.
 
 import random
 import ../grid { Cell, Date }
@@ -67,6 +68,14 @@ fn Harbor.random_history(self, edit rng: random.Rng) -> (Chart, List<Survey>) {
       survey = @random_survey(edit rng, id)
       chart.add(survey)
       kept.push(survey)
+    }
+
+    // Whole meters keep ties between surveys common.
+    if not kept.is_empty() and rng.below(3) == 0 {
+      edit survey = kept[rng.below(kept.size)]
+      amount_cm = 100 * (rng.below(5) - 2)
+      chart.correct(survey.id, i32(amount_cm))
+      survey = plain.corrected(survey, amount_cm)
     }
   }
 
@@ -188,7 +197,7 @@ fn compare_with_the_model(seed: u32) -> List<Answer> {
   answers
 }
 
-test "after adds and withdrawals, each kind of answer agrees with the model" {
+test "after adds, corrections and withdrawals, each kind of answer agrees with the model" {
   set_time_limit(120s)
   var answers = List<Answer>()
   for seed in 0..150 { answers.append(compare_with_the_model(u32(seed))) }

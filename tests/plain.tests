@@ -2,7 +2,7 @@
 // owner gave. It shares no code with the library, and measures in whole half centimeters.
 
 import ../grid { Cell, Sounding }
-import ../survey { Survey }
+import ../survey { Reading, Survey }
 
 // An x and a y, in half cells.
 pub type Point = (Int, Int)
@@ -41,6 +41,15 @@ pub fn soundings(surveys: [Survey]) -> Map<Cell, Sounding> {
   var governing = Map<Cell, Sounding>()
   for (cell, sounding) in laid { governing[cell] = sounding }
   governing
+}
+
+// The survey as its file would be rewritten.
+pub fn corrected(survey: Survey, amount_cm: Int) -> Survey {
+  readings = survey.readings.map(reading => {
+    Reading { cell: reading.cell, depth_cm: i32(amount_cm + reading.depth_cm) }
+  })
+
+  Survey { id: survey.id, date: survey.date, readings }
 }
 
 pub data Waters { shown: Map<Cell, Sounding>, cell_cm: Int, width_cm: Int }
