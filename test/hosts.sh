@@ -108,6 +108,36 @@ refuses "dredge 0 0 100 2025-01-01 1200 1" "input:2: too many words"
 refuses "protect 0 0\nprotect 32 0\nprotect 0 -1\nplan 0 0 100 2025-01-01\ndredge 0 0 100 2025-01-01 1200" \
   "input:6: protected cell (32, 0) is off the chart"
 
+# A correction prints nothing, and holds from its line on.
+printf '0 0 1400\n1 0 1150\n2 0 1400\n3 0 1160\n4 0 1100\n5 0 1400\n' > dist/bars.txt
+dist/planner > dist/plan.out <<END
+chart 6 1 1000
+add 1 2026-03-02 dist/bars.txt
+berth Quay 5 0
+correct 1 -30
+plan 0 0 1000 2025-01-01
+dredge 0 0 1000 2025-01-01 1200
+correct 1 30
+plan 0 0 1000 2025-01-01
+END
+diff - dist/plan.out <<END
+Quay, width 1000 cm: 1070 cm, limited at (4, 0) by survey 1 of 2026-03-02
+  ooooXo
+Quay, width 1000 cm, depth 1200 cm: dredge 280 m3
+  shoal at (1, 0): 1 cell, 80 m3
+  shoal at (3, 0): 2 cells, 200 m3
+  oXoXXo
+Quay, width 1000 cm: 1100 cm, limited at (4, 0) by survey 1 of 2026-03-02
+  ooooXo
+END
+
+add_bars="add 1 2026-03-02 dist/bars.txt"
+refuses "$add_bars\ncorrect 9 5" "input:3: there's no such survey"
+refuses "$add_bars\ncorrect 1 2147483647" "input:3: reading 1 would have no real depth"
+refuses "$add_bars\ncorrect 1 -2147483648\ncorrect 1 -1150" "input:4: reading 2 would have no real depth"
+refuses "$add_bars\ncorrect 1 2147483648" "input:3: bad number: 2147483648"
+refuses "$add_bars\ncorrect 1" "input:3: unknown command, or the wrong number of words"
+
 # A damaged file mustn't hide the 200 cm shoal.
 printf '0 0 900\n1 0 900\n\000\000\000%s\n' '1 0 200' > dist/damaged.txt
 refuses "add 1 2026-03-02 dist/damaged.txt" "dist/damaged.txt:3: stray control character 0x00"

@@ -2,6 +2,7 @@
 //
 //   chart COLUMNS ROWS CELL_CM      comes first
 //   add ID YYYY-MM-DD FILE          FILE has a line "COLUMN ROW DEPTH_CM" for each reading
+//   correct ID CM                   adds CM, which may be negative, to each of that survey's readings
 //   withdraw ID
 //   berth NAME COLUMN ROW
 //   plan COLUMN ROW WIDTH_CM DATE   from that entrance; a survey from before DATE is old
@@ -141,6 +142,20 @@ static void add_survey(Plan *plan, const Input *input) {
       refuse(input, "reading %" PRId64 " is off the chart", added.failed.off_chart + 1);
     case harbor_SurveyError_invalid_depth:
       refuse(input, "reading %" PRId64 " has no real depth", added.failed.invalid_depth + 1);
+  }
+}
+
+static const char NO_SUCH_SURVEY[] = "there's no such survey";
+
+static void correct_survey(Plan *plan, const Input *input) {
+  int32_t id = number_at(input, 1), amount_cm = number_at(input, 2);
+  harbor_NothingOrCorrectionError corrected = harbor_Chart_correct(&plan->chart, id, amount_cm);
+  if (corrected.kind == harbor_NothingOrCorrectionError_ok) return;
+
+  switch (corrected.failed.kind) {
+    case harbor_CorrectionError_no_such_survey: refuse(input, NO_SUCH_SURVEY);
+    case harbor_CorrectionError_invalid_depth:
+      refuse(input, "reading %" PRId64 " would have no real depth", corrected.failed.invalid_depth + 1);
   }
 }
 
@@ -324,8 +339,10 @@ int main(void) {
   while (next_line(&input)) {
     if (is_command(&input, "add", 3)) {
       add_survey(&plan, &input);
+    } else if (is_command(&input, "correct", 2)) {
+      correct_survey(&plan, &input);
     } else if (is_command(&input, "withdraw", 1)) {
-      if (!harbor_Chart_withdraw(&plan.chart, number_at(&input, 1))) refuse(&input, "there's no such survey");
+      if (!harbor_Chart_withdraw(&plan.chart, number_at(&input, 1))) refuse(&input, NO_SUCH_SURVEY);
     } else if (is_command(&input, "berth", 3)) {
       add_berth(&plan, &input);
     } else if (is_command(&input, "plan", 4)) {

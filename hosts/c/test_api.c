@@ -99,6 +99,27 @@ static void test_a_chart_survives_a_plan_that_runs_out_of_memory(void) {
   harbor_drop_Chart(&chart);
 }
 
+static void test_a_correction_needs_no_memory_and_leaves_our_readings_alone(void) {
+  harbor_Chart chart = new_chart(2, 1, 100);
+  harbor_Reading readings[] = {reading(0, 0, 700), reading(1, 0, INT32_MAX)};
+  add(&chart, 1, 2020, readings, 2);
+
+  allocations_left = 0;
+  harbor_NothingOrCorrectionError corrected = harbor_Chart_correct(&chart, (1LL << 32) + 1, 0);
+  CHECK(corrected.kind == harbor_NothingOrCorrectionError_failed);
+  CHECK(corrected.failed.kind == harbor_CorrectionError_no_such_survey);
+
+  corrected = harbor_Chart_correct(&chart, 1, 1);
+  CHECK(corrected.kind == harbor_NothingOrCorrectionError_failed);
+  CHECK(corrected.failed.kind == harbor_CorrectionError_invalid_depth && corrected.failed.invalid_depth == 1);
+
+  CHECK(harbor_Chart_correct(&chart, 1, -30).kind == harbor_NothingOrCorrectionError_ok);
+  allocations_left = -1;
+
+  CHECK(sounding(&chart, cell(0, 0)).value.depth_cm == 670 && readings[0].depth_cm == 700);
+  harbor_drop_Chart(&chart);
+}
+
 static void *plan_repeatedly(void *chart) {
   harbor_Request request = {
     .entrance = cell(0, 0),
@@ -142,5 +163,6 @@ int main(void) {
   test_bad_input_is_refused_without_stopping_the_process();
   test_a_heap_limit_stops_a_chart_that_is_too_large();
   test_a_chart_survives_a_plan_that_runs_out_of_memory();
+  test_a_correction_needs_no_memory_and_leaves_our_readings_alone();
   test_threads_can_plan_on_one_chart();
 }

@@ -97,6 +97,14 @@ int main(int argc, char **argv) {
   check_passages(&chart, side, 1, 700);
   lap("one berth");
 
+  harbor_Cell on_bar = cell(side / 2, side - 1);
+  CHECK(harbor_Chart_correct(&chart, 1, -30).kind == harbor_NothingOrCorrectionError_ok);
+  lap("correcting a survey");
+  CHECK(harbor_Chart_sounding(&chart, &on_bar).value.depth_cm == 670);
+  CHECK(harbor_Chart_correct(&chart, 1, 30).kind == harbor_NothingOrCorrectionError_ok);
+  lap("correcting it back");
+  CHECK(harbor_Chart_sounding(&chart, &on_bar).value.depth_cm == 700);
+
   // Only the bar is too shallow, so the least work is a gap of exactly the vessel's width.
   check_dredging(&chart, side, 1200, WIDTH_CM / 100, WIDTH_CM / 100);
   lap("dredging the bar");
