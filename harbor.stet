@@ -68,6 +68,8 @@ pub type Chart { cell_cm: Positive, surveys: List<Survey>, depths: Grid }
   claim surveys.account_for(@surveys, @depths)
   // A withdrawal can lay any reading on the grid again.
   claim every survey in @surveys { survey.fits(@depths) }
+  // An id names one survey.
+  claim @surveys.all_distinct(survey => survey.id)
 
 // Makes an unsurveyed chart of square cells, each `cell_cm` on a side.
 export fn Chart.new(columns: i32, rows: i32, cell_cm: i32) -> Chart fails ChartError {
@@ -152,6 +154,35 @@ export fn Chart.withdraw(edit self, survey_id: Int) -> Bool {
 // Adds `amount_cm` to each of a survey's readings, as when it was reduced with the wrong tide. The
 // survey keeps its id and its date. A correction that's refused changes nothing.
 export fn Chart.correct(edit self, survey_id: Int, amount_cm: i32) fails CorrectionError {
+  claim never panics
+  claim terminates
+  claim never allocates
+  claim succeeds == any survey in old @surveys {
+    survey.id == survey_id
+      and every reading in survey.readings { promises.is_real_depth(reading.depth_cm + amount_cm) }
+  }
+
+  claim @has_shape_of(old self)
+  claim if fails { identical(self, old self) }
+  claim if succeeds {
+    @surveys.size == old @surveys.size and every i, before in old @surveys {
+      promises.is_corrected(@surveys[i], before, if before.id == survey_id { amount_cm } else { 0 })
+    }
+  }
+
+  claim if fails :no_such_survey {
+    every survey in @surveys { survey.id != survey_id }
+  }
+
+  claim if fails :invalid_depth(index) {
+    any survey in @surveys {
+      survey.id == survey_id
+        and survey.readings.find_where(reading => {
+          not promises.is_real_depth(reading.depth_cm + amount_cm)
+        }) == index
+    }
+  }
+
   at = @surveys.find_where(survey => survey.id == survey_id) else fail :no_such_survey
   if @surveys[at].find_uncorrectable(amount_cm) is some(index) { fail :invalid_depth(index) }
   @surveys[at].correct(amount_cm)

@@ -29,6 +29,19 @@ pub spec fn is_before(a: Date, b: Date) -> Bool {
   (a.year, a.month, a.day) < (b.year, b.month, b.day)
 }
 
+pub spec fn is_real_depth(depth_cm: Int) -> Bool { -2_147_483_647 <= depth_cm <= 2_147_483_647 }
+
+// The two differ only by this amount, in each reading.
+pub spec fn is_corrected(after: Survey, before: Survey, amount_cm: Int) -> Bool {
+  after.id == before.id
+    and after.date == before.date
+    and after.readings.size == before.readings.size
+    and every i, reading in before.readings {
+      after.readings[i].cell == reading.cell
+        and after.readings[i].depth_cm == reading.depth_cm + amount_cm
+    }
+}
+
 // Every surveyed cell is at least this deep, and no other cell is.
 pub const surveyed: Int = impassable + 1
 
