@@ -1,7 +1,7 @@
 // A grid of harbor depths, assembled from overlapping surveys, that finds the deepest passage to
 // each berth and the shoal that limits it, and plans the dredging for a required depth.
 
-part plan_laws, proofs/plan_laws
+part correction_laws, plan_laws, proofs/plan_laws
 
 import ./cheapest
 import ./dredging { DredgingAnswer, DredgingPlan }
