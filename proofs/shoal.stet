@@ -75,8 +75,6 @@ proof fn best_rank_is_spared(
   } by {
     search.no_route_is_deeper(best, least, path.points, start, goal)
   }
-
-  unfold search.are_joined(least, start, goal, rank)
 }
 
 proof fn dredging_all_deepens(crossing: Crossing, cells: [Cell]) {
