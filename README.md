@@ -85,9 +85,26 @@ Two more calls are `harbor_Chart_withdraw(&chart, id)`, and `harbor_Chart_soundi
 - **Check for survey dates in the future** before you add a survey. The library has no clock, so it doesn't refuse them. A survey whose year is mistyped as 2062 governs its cells until it's withdrawn, hides any shoal that's surveyed there in the meantime, and isn't reported as old. A vessel could be sent over that shoal.
 - **Bad input** is refused, and changes nothing.
 - **Running out of memory** ends the process, unless the call is inside `harbor_TRY` (out/harbor_rt.h). If an add or a withdrawal stops there, its chart is lost, and may show false depths. Don't use or drop it, and build another from your files. A chart survives a request for passages or dredging plans that stops, if the heap that you gave `harbor_TRY` is NULL. With any other heap, all that was made with it is lost.
-- **Threads** may read one chart at once, but nothing else may use it during an add or a withdrawal.
+- **Threads** may read one chart at once, but nothing else may use it during an add, a correction or a withdrawal.
 
 On 2,000 by 2,000 cells of open water, with a vessel 100 cells wide, ten berths behind one shoal took under 3 s and 380 MB, and on 6,000 by 6,000, 31 s and 3.3 GB. Berths that cross different shoals share less work: ten with a depth each took 14 s on the smaller chart. An add checks the id of every survey, so adding 100,000 small ones took 8 s. A withdrawal rereads all the surveys that remain, at some 70 million readings a second.
+
+## Correct a survey
+
+If a survey was reduced with the wrong tide, `harbor_Chart_correct` adds a number of centimeters to each of its readings. They become deeper, or shallower if the amount is negative, and may pass through zero. Cell depths, passages and dredging plans use the corrected readings from then on. This makes survey 1 of the example above 30 cm shallower:
+
+```c
+  if (harbor_Chart_correct(&chart, 1, -30).kind != harbor_NothingOrCorrectionError_ok) return 1;
+```
+
+- **The survey keeps its id and its date,** so an old survey is still old. Readings that a newer survey covers are corrected too.
+- **Corrections add up,** and the opposite amount undoes one. The opposite of INT32_MIN doesn't fit an int32_t, so it takes two calls. Your files aren't changed, so repeat the corrections if you add the survey again.
+- **Of two surveys from one day,** the shallower reading still governs, so a correction can pass a cell from one to the other. If they read 1000 and 1020, and the first is corrected by 50, the cell shows 1020.
+- **A refusal** is `no_such_survey`, or `invalid_depth` with the index of the first reading, in the order that you gave them, that would be outside -2,147,483,647 to 2,147,483,647.
+
+In the planner, `correct ID CM` does the same, and prints nothing. A refusal ends it with "there's no such survey" or "reading N would have no real depth", where N counts from 1.
+
+A correction needs no memory. Like a withdrawal, it rereads every survey: with ten that each cover 2,000 by 2,000 cells, it took 0.2 s.
 
 ## Plan the dredging
 
@@ -139,14 +156,21 @@ On 2,000 by 2,000 cells, with a vessel 100 cells wide, ten berths behind one bar
 
 ## What's proved
 
-These hold for charts of any size, after any adds and withdrawals. The claims are on the exports in harbor.stet, and promises.stet and plan_promises.stet have the exact wording for an answer. plan_laws.stet compares plans with passages.
+These hold for charts of any size, after any adds, corrections and withdrawals. The claims are on the exports in harbor.stet, and promises.stet and plan_promises.stet have the exact wording for an answer. plan_laws.stet compares plans with passages, and correction_laws.stet compares a chart before and after a correction.
 
 **The chart**
 - The depth that C reads for a cell is the shallowest reading from the newest surveys that measured it, and there's none if no survey did. Of two surveys that tie, the lower id is named. Routes are planned on the same depths.
 - After a withdrawal, the chart equals one that never had that survey. The order of adding doesn't affect any depth either.
 
+**Corrections**
+- A correction adds its amount to each of that survey's readings, and changes nothing else about any survey. It allocates no memory.
+- It changes no cell that the survey didn't measure.
+- A cell that the survey governs moves by exactly the amount, and is still that survey's. The exception is a positive amount where another survey measured the cell on the same day, and then it deepens by at most the amount.
+- Once a correction is accepted, so is its opposite, if that fits an int32_t. The chart then equals what it was, so every answer does.
+
 **Refusals**
 - A survey is accepted exactly when its id is new, its date is valid, and its readings are on the chart and not INT32_MIN. A refused one changes nothing.
+- A correction is accepted exactly when its survey is in the chart, and every reading would stay within -2,147,483,647 to 2,147,483,647. A refused one changes nothing.
 - A request is answered exactly when its width is positive, its date is valid, and its entrance and berths are on the chart. One for dredging plans also needs a depth that isn't INT32_MIN, and its protected cells on the chart.
 - A date is valid exactly when it's a day of the Gregorian calendar in the years 0 to 9999.
 - A refusal gives a true reason, and its index is that of the first reading, berth or protected cell with that fault. If the input has several faults, which of them is named isn't promised.
@@ -178,4 +202,4 @@ These hold for charts of any size, after any adds and withdrawals. The claims ar
 - Which of several equally good routes is returned, for a passage or a plan, and that a berth gets the same one alone as with other berths.
 - The C interface, threads that share a chart, and the planner. test/hosts.sh runs the programs in hosts/c/, one of them on 2,000 by 2,000 cells.
 
-In case a claim itself is wrong, answers are also compared with two slow models. tests/histories.tests adds and withdraws random surveys in harbors of up to 28 by 28 or 130 by 6 cells, with six sizes of cell, and checks every cell and every part of each answer. tests/random_plans.tests does the same for dredging plans. passage.tests sweeps a vessel between its waypoints, on grids of up to 9 by 9.
+In case a claim itself is wrong, answers are also compared with two slow models. tests/histories.tests adds, corrects and withdraws random surveys in harbors of up to 28 by 28 or 130 by 6 cells, with six sizes of cell, and checks every cell and every part of each answer. tests/random_plans.tests does the same for dredging plans. passage.tests sweeps a vessel between its waypoints, on grids of up to 9 by 9.
