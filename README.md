@@ -156,7 +156,9 @@ On 2,000 by 2,000 cells, with a vessel 100 cells wide, ten berths behind one bar
 
 ## What's proved
 
-These hold for charts of any size, after any adds, corrections and withdrawals. The claims are on the exports in harbor.stet, and promises.stet and plan_promises.stet have the exact wording for an answer. plan_laws.stet compares plans with passages, and correction_laws.stet compares a chart before and after a correction.
+These hold for charts of any size, after any adds, corrections and withdrawals. Here a route is one that runs through the centers and corners of cells, in eight directions: along a row, a column or a diagonal.
+
+The claims are on the exports in harbor.stet, and promises.stet and plan_promises.stet have the exact wording for an answer. plan_laws.stet compares plans with passages, and correction_laws.stet compares a chart before and after a correction.
 
 **The chart**
 - The depth that C reads for a cell is the shallowest reading from the newest surveys that measured it, and there's none if no survey did. Of two surveys that tie, the lower id is named. Routes are planned on the same depths.
@@ -165,7 +167,7 @@ These hold for charts of any size, after any adds, corrections and withdrawals. 
 **Corrections**
 - A correction adds its amount to each of that survey's readings, and changes nothing else about any survey. It allocates no memory.
 - It changes no cell that the survey didn't measure.
-- A cell that the survey governs moves by exactly the amount, and is still that survey's. The exception is a positive amount where another survey measured the cell on the same day, and then it deepens by at most the amount.
+- A cell that the survey governs changes by exactly the amount, and that survey still governs it. But if the amount is positive and another survey measured the cell on the same day, the cell may deepen by less, or not at all.
 - Once a correction is accepted, so is its opposite, if that fits an int32_t. The chart then equals what it was, so every answer does.
 
 **Refusals**
@@ -177,7 +179,8 @@ These hold for charts of any size, after any adds, corrections and withdrawals. 
 
 **Passages**
 - A route joins the entrance to the berth. Every cell in its clearance width, at the waypoints and between them, is surveyed and at least as deep as the passage.
-- No route through centers and corners is deeper, and none that's as deep is shorter. An end is called blocked only if the vessel doesn't fit there, and a berth unreachable only if there's no such route.
+- No other route is deeper, and none that's as deep is shorter.
+- The entrance or a berth is called blocked only if the vessel doesn't fit in surveyed water there. A berth is called unreachable only if no route to it keeps to surveyed water.
 - The limiting cell is in the clearance width, and has exactly the passage's depth. If several cells there do, it's the first along the route that has to be dredged: dredging it and the later ones opens a deeper route, and dredging only the later ones doesn't. Cells that the vessel meets together count in order of row, and then of column.
 - The old surveys are exactly those from before the given date that govern a cell in the clearance width. Each is listed once, oldest first, and then by id.
 
@@ -188,12 +191,14 @@ These hold for charts of any size, after any adds, corrections and withdrawals. 
 - A plan's route joins the entrance to the berth. Of the routes that keep to surveyed water and need no protected cell cut, none takes less work, and none that takes as little is shorter.
 - A plan lists exactly the cells in the clearance width that need a cut, each once, with its depth and its cut. Each shoal is in one piece, with its cells by row and then column. No two shoals touch, and they come in the order that the vessel meets them.
 - Each volume is the exact one, rounded up. The old surveys follow the same rule as a passage's.
-- An end is called blocked, or a berth unreachable, exactly when it is for a passage. The answer is `protected` exactly when there are routes and they all need a protected cell cut. It's `too_much` only if a best route's volume doesn't fit.
+- The answer is blocked or unreachable exactly when a passage's is. The answer is `protected` exactly when there are routes and they all need a protected cell cut. It's `too_much` only if a route with the least work has a volume that doesn't fit an int64_t.
 
-**Every call finishes, and doesn't stop the caller's program,** given enough memory. The only checks left to run time that could stop it are that a route's length fits in 64 bits, and its work in 128. Failing them would take some 10^17 waypoints, or 10^28 cuts.
+**Every call finishes, and doesn't stop the caller's program,** given enough memory. The one exception is a route too large to count, which would take some 10^17 waypoints or 10^28 cuts.
 
 ### Where the proofs stop
-- Routes are compared only with others through centers and corners. In their lengths, half a cell's diagonal counts as 70/99 of a cell.
+- A vessel that steers at other angles may find a deeper way, a shorter one or less to dredge, or reach a berth that's called unreachable. That's so even on a straight line between two cells' centers. In a route's length, half a cell's diagonal counts as 70/99 of a cell.
+- A plan has the least work, which isn't always the least volume. No limit on the difference is proved, and at a tight bend one plan had almost twice the volume of another route.
+- Surveys are taken as given. The newest is the one with the latest date, even if that's in the future.
 - Dredging the limiting cell may not be enough, since cells beside it, or a later shoal, can be just as shallow. Where cells tie, a cut away from the route may also deepen the passage without it.
 - Nothing is proved about how much time or memory a call takes. The figures above were measured.
 - The proofs are of the Stet code. They assume that C passes valid pointers and sizes, and keeps to the rule on threads.
