@@ -4,9 +4,13 @@ set -eu
 
 stet build --lib c harbor.stet -o dist/c
 
+# Makes a program of this name from its own file, or from the files that follow.
 compile() {
-  cc -O2 -Wall -Wextra -Werror -iquote dist/c "hosts/c/$1.c" \
-    dist/c/harbor_rt.c dist/c/libharbor.a -pthread -o "dist/$1"
+  name=$1
+  shift
+  test $# -gt 0 || set -- "hosts/c/$name.c"
+  cc -O2 -Wall -Wextra -Werror -iquote dist/c "$@" \
+    dist/c/harbor_rt.c dist/c/libharbor.a -pthread -o "dist/$name"
 }
 
 compile test_api
@@ -164,3 +168,52 @@ for ending in '\n' '\r\n' '\r\r\n'; do
     dist/planner > dist/plan.out
   printf 'Here, width 100 cm: 200 cm, limited at (0, 0) by survey 1 of 2026-03-02\n  X\n' | diff - dist/plan.out
 done
+
+# Runs some commands on a row of three cells with a quay at its end, and then plans. Expects this
+# status, and this as the first line of the output or of the errors.
+planner=dist/planner
+quay_gives() {
+  status=0
+  printf 'chart 3 1 1000\nberth Quay 2 0\n%b\nplan 0 0 1000 2025-01-01' "$1" |
+    "$planner" > dist/plan.out 2>&1 || status=$?
+  said="$status $(head -n 1 dist/plan.out)"
+  test "$said" = "$2 $3" || { printf '%b\nexpected: %s\ngot: %s\n' "$1" "$2 $3" "$said"; exit 1; }
+}
+plans() { quay_gives "$1" 0 "Quay, width 1000 cm: $2"; }
+stops() { quay_gives "$1" 1 "$2"; }
+
+printf '0 0 1400\n1 0 1400\n2 0 1400\n' > dist/base.txt
+printf '1 0 300\n' > dist/shoal.txt
+add_base="add 1 2026-03-02 dist/base.txt"
+
+# A survey from the future would hide every shoal that's found before then.
+accepts_date() { plans "add 1 $1 dist/base.txt" "1400 cm, limited at (0, 0) by survey 1 of $1"; }
+refuses_future() { stops "add 1 $1 dist/base.txt" "input:3: that date is in the future"; }
+
+accepts_date "$(date +%Y-%m-%d)"
+refuses_future 9999-12-31
+
+# From here the planner's clock is stopped, so that midnight can't pass during a test.
+compile stopped_planner hosts/c/planner.c hosts/c/fixed_clock.c
+planner=dist/stopped_planner
+export TZ=UTC0 NOW=1799323200  # This is noon on 2027-01-07.
+
+stops "add 1 2062-03-02 dist/base.txt\nadd 2 2026-11-20 dist/shoal.txt" "input:3: that date is in the future"
+refuses_future 2027-01-08
+accepts_date 2027-01-07
+stops "add 1 2026-02-30 dist/base.txt" "input:3: there's no such date"
+
+# A request may name any date.
+printf 'chart 3 1 1000\nberth Quay 2 0\n%s\nplan 0 0 1000 2062-01-01\ndredge 0 0 1000 2062-01-01 1400\n' \
+  "$add_base" | "$planner" > dist/plan.out
+diff - dist/plan.out <<END
+Quay, width 1000 cm: 1400 cm, limited at (0, 0) by survey 1 of 2026-03-02
+  relies on old survey 1 of 2026-03-02
+  Xoo
+Quay, width 1000 cm, depth 1400 cm: dredge 0 m3
+  relies on old survey 1 of 2026-03-02
+  ooo
+END
+
+planner=dist/planner
+unset TZ NOW

@@ -44,6 +44,19 @@ static void test_bad_input_is_refused_without_stopping_the_process(void) {
   harbor_drop_Chart(&chart);
 }
 
+static void test_the_library_has_no_clock(void) {
+  harbor_Chart chart = new_chart(1, 1, 100);
+  harbor_Reading readings[] = {reading(0, 0, 1400)};
+  harbor_Survey survey = {
+    .id = 1,
+    .date = {.year = 2062, .month = 3, .day = 2},
+    .readings = {.data = readings, .size = 1},
+  };
+  CHECK(harbor_Chart_add(&chart, &survey).kind == harbor_NothingOrSurveyError_ok);
+  CHECK(sounding(&chart, cell(0, 0)).value.date.year == 2062);
+  harbor_drop_Chart(&chart);
+}
+
 static void test_a_heap_limit_stops_a_chart_that_is_too_large(void) {
   harbor_Heap heap = {.limit = 16 << 20};
   CHECK(harbor_TRY(&heap, harbor_Chart_new(10000, 10000, 100)) != harbor_RETURNED);
@@ -161,6 +174,7 @@ int main(void) {
   harbor_use_allocator(&allocator);
   test_the_chart_keeps_its_own_readings();
   test_bad_input_is_refused_without_stopping_the_process();
+  test_the_library_has_no_clock();
   test_a_heap_limit_stops_a_chart_that_is_too_large();
   test_a_chart_survives_a_plan_that_runs_out_of_memory();
   test_a_correction_needs_no_memory_and_leaves_our_readings_alone();
