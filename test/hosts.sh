@@ -215,5 +215,28 @@ Quay, width 1000 cm, depth 1400 cm: dredge 0 m3
   ooo
 END
 
+# Given the local time zone, the time and the local date then, tries dates that differ from it in
+# every way: each of the year, month and day is earlier, the same or later.
+only_the_past_is_accepted() {
+  TZ=$1 NOW=$2
+  for year in 0000 2026 2027 2028 2029 9999; do
+    for day in 01-01 01-06 01-07 01-08 01-31 02-01 02-28 03-01 12-01 12-31; do
+      if [ "$year${day%-*}${day#*-}" -le "$3" ]; then accepts_date "$year-$day"; else refuses_future "$year-$day"; fi
+    done
+    for day in 00-01 01-00 01-32 02-30 04-31 13-01; do
+      stops "add 1 $year-$day dist/base.txt" "input:3: there's no such date"
+    done
+  done
+}
+
+only_the_past_is_accepted UTC0 1799323200 20270107
+only_the_past_is_accepted EAST-14 1799323200 20270108
+only_the_past_is_accepted WEST12 1799323199 20270106
+only_the_past_is_accepted UTC0 1830297599 20271231  # This is the year's last second.
+only_the_past_is_accepted UTC0 1830297600 20280101
+only_the_past_is_accepted UTC0 1835352000 20280228
+refuses_future 2028-02-29
+stops "add 1 2100-02-29 dist/base.txt" "input:3: there's no such date"
+
 planner=dist/planner
 unset TZ NOW
