@@ -1,8 +1,5 @@
 # Notes
 
-## Open questions
-- The ticket on corrections says that the cells a survey governs become that much deeper. Should that hold where another survey from the same day is then shallower? For now rule 1 decides, since the other reading may be a shoal. If they read 1000 and 1020, and the first is corrected by 50, the cell shows 1020 and not 1050.
-
 ## Rules that must always hold
 1. A cell shows the shallowest reading of the newest survey that measured it, and no depth if none did. Readings count as corrected.
 2. A vessel is never sent over water that is unsurveyed, off the chart, or shallower than the depth it was told, anywhere in its clearance width. A dredging plan's route has its depth once the cuts are made.
@@ -17,6 +14,7 @@
 11. No plan cuts a protected cell or crosses unsurveyed water.
 12. A correction changes no cell that the survey didn't measure.
 13. Correcting a survey by some amount, and then by its opposite, leaves every answer as it was.
+14. The planner never plans on a survey that's dated after today.
 
 ## Other rules
 - Where surveys from the same day overlap, the shallower reading governs, and then the lower id.

@@ -82,7 +82,7 @@ Two more calls are `harbor_Chart_withdraw(&chart, id)`, and `harbor_Chart_soundi
 - **Of two surveys from one day,** the shallower reading governs. So a survey taken after dredging only replaces one from an earlier day. To replace one from the same day, withdraw that one.
 - **The vessel** is a disc as wide as its clearance. It's centered on the entrance's cell at the start, and on the berth's at the end, so both have to be half that width from quays and from the chart's edge.
 - **A route** runs through the centers and corners of cells, in eight directions. Its waypoints count half cells, so one is `x * cell_cm / 2` centimeters from the chart's edge. A slanting or winding channel that only just fits the vessel can be missed. In trials, a gap had to be up to 0.7 of a cell wider than the vessel, so smaller cells miss less.
-- **Check for survey dates in the future** before you add a survey. The library has no clock, so it doesn't refuse them. A survey whose year is mistyped as 2062 governs its cells until it's withdrawn, hides any shoal that's surveyed there in the meantime, and isn't reported as old. A vessel could be sent over that shoal.
+- **Check for survey dates in the future** before you add a survey. The library has no clock, so it doesn't refuse them. A survey whose year is mistyped as 2062 governs its cells until it's withdrawn, hides any shoal that's surveyed there in the meantime, and isn't reported as old. A vessel could be sent over that shoal. The planner refuses to `add` a survey from after today, by the computer's local date, with "that date is in the future". A wrong date that's already past can't be seen.
 - **Bad input** is refused, and changes nothing.
 - **Running out of memory** ends the process, unless the call is inside `harbor_TRY` (out/harbor_rt.h). If an add or a withdrawal stops there, its chart is lost, and may show false depths. Don't use or drop it, and build another from your files. A chart survives a request for passages or dredging plans that stops, if the heap that you gave `harbor_TRY` is NULL. With any other heap, all that was made with it is lost.
 - **Threads** may read one chart at once, but nothing else may use it during an add, a correction or a withdrawal.

@@ -1,7 +1,8 @@
 // A small planning program. It reads these commands from standard input, one to a line:
 //
 //   chart COLUMNS ROWS CELL_CM      comes first
-//   add ID YYYY-MM-DD FILE          FILE has a line "COLUMN ROW DEPTH_CM" for each reading
+//   add ID YYYY-MM-DD FILE          FILE has a line "COLUMN ROW DEPTH_CM" for each reading,
+//                                   and the date can't be after today
 //   correct ID CM                   adds CM, which may be negative, to each of that survey's readings
 //   withdraw ID
 //   berth NAME COLUMN ROW
@@ -18,6 +19,7 @@
 #include <stdio.h>
 #include <stdlib.h>
 #include <string.h>
+#include <time.h>
 #include "harbor.h"
 
 enum { MAX_WORDS = 6 };
@@ -108,6 +110,24 @@ static harbor_Date date_at(const Input *input, int index) {
   return (harbor_Date){.year = atoi(year), .month = atoi(month), .day = atoi(day)};
 }
 
+static long day_number(long year, int month, int day) { return 10000 * year + 100 * month + day; }
+
+static bool is_after_today(const Input *input, harbor_Date date) {
+  time_t now = time(NULL);
+  const struct tm *today = localtime(&now);
+  if (!today) refuse(input, "couldn't tell today's date");
+  return day_number(date.year, date.month, date.day) >
+         day_number(today->tm_year + 1900L, today->tm_mon + 1, today->tm_mday);
+}
+
+// The library has the calendar, so this offers it an empty survey of that date.
+static bool is_real_day(harbor_Date date) {
+  harbor_Chart chart = harbor_Chart_new(1, 1, 1).ok;
+  bool is_added = harbor_Chart_add(&chart, &(harbor_Survey){.date = date}).kind == harbor_NothingOrSurveyError_ok;
+  harbor_drop_Chart(&chart);
+  return is_added;
+}
+
 static harbor_ReadingList read_readings(const Input *command, const char *path) {
   Input input = {.file = fopen(path, "r"), .name = path};
   if (!input.file) refuse(command, "%s: %s", path, strerror(errno));
@@ -130,6 +150,10 @@ static harbor_ReadingList read_readings(const Input *command, const char *path) 
 
 static void add_survey(Plan *plan, const Input *input) {
   harbor_Survey survey = {.id = number_at(input, 1), .date = date_at(input, 2)};
+
+  // Such a survey would hide any shoal that's found before its date.
+  if (is_after_today(input, survey.date) && is_real_day(survey.date)) refuse(input, "that date is in the future");
+
   survey.readings = read_readings(input, input->words[3]);
   harbor_NothingOrSurveyError added = harbor_Chart_add(&plan->chart, &survey);
   free(survey.readings.data);
