@@ -240,3 +240,29 @@ stops "add 1 2100-02-29 dist/base.txt" "input:3: there's no such date"
 
 planner=dist/planner
 unset TZ NOW
+
+# A copy that failed mustn't hide a bank that dries.
+printf '0 0 1400\n1 0 -150\n2 0 1400\n' > dist/bank.txt
+add_copy="$add_base\nadd 2 2026-11-20 dist/copy.txt"
+over_the_bank="-150 cm, limited at (1, 0) by survey 2 of 2026-11-20"
+cut_short="the file may be cut short"
+copy_stops() {
+  head -c "$1" dist/bank.txt > dist/copy.txt
+  stops "$add_copy" "dist/copy.txt:$2"
+}
+
+cp dist/bank.txt dist/copy.txt
+plans "$add_copy" "$over_the_bank"
+copy_stops 0 "0: $cut_short"
+copy_stops 8 "1: $cut_short"
+copy_stops 15 "2: $cut_short"
+copy_stops 26 "3: $cut_short"
+copy_stops 12 "2: expected COLUMN ROW DEPTH_CM"
+copy_stops 14 "2: bad number: -"
+
+printf '0 0 1400\r\n1 0 -150\r\n2 0 1400\r\n' > dist/copy.txt
+plans "$add_copy" "$over_the_bank"
+printf '# Nothing measured.\n' > dist/copy.txt
+plans "$add_copy" "1400 cm, limited at (0, 0) by survey 1 of 2026-03-02"
+printf '# Nothing measured.' > dist/copy.txt
+stops "$add_copy" "dist/copy.txt:1: $cut_short"
