@@ -266,3 +266,29 @@ printf '# Nothing measured.\n' > dist/copy.txt
 plans "$add_copy" "1400 cm, limited at (0, 0) by survey 1 of 2026-03-02"
 printf '# Nothing measured.' > dist/copy.txt
 stops "$add_copy" "dist/copy.txt:1: $cut_short"
+
+# Wherever a file is cut, it's accepted exactly when what's left ends with a line feed. Otherwise
+# the refusal names it, and says that it's cut short unless its last line is malformed.
+for ending in '\n' '\r\n'; do
+  printf "# Relevé.${ending}${ending} \t${ending}0\t0 1400 ${ending}#${ending}" > dist/wordy.txt
+  printf "0 0 1400${ending}1 0 -150${ending}2 0 1400${ending}" > dist/plain.txt
+  for whole in dist/plain.txt dist/wordy.txt; do
+    for length in $(seq 0 $(wc -c < "$whole")); do
+      head -c "$length" "$whole" > dist/copy.txt
+      lines=$(wc -l < dist/copy.txt)
+      unended=$(tail -n "+$((lines + 1))" dist/copy.txt)
+      set -- $(printf %s "$unended" | tr -d '\r')
+      if [ "$length" = 0 ]; then
+        stops "$add_copy" "dist/copy.txt:0: $cut_short"
+      elif [ -z "$unended" ]; then
+        printf 'chart 3 1 1000\n%b' "$add_copy" | "$planner"
+      elif [ $# = 0 ] || [ "$1" = "#" ] || { [ $# = 3 ] && [ "$3" != - ]; }; then
+        stops "$add_copy" "dist/copy.txt:$((lines + 1)): $cut_short"
+      elif [ $# = 3 ]; then
+        stops "$add_copy" "dist/copy.txt:$((lines + 1)): bad number: -"
+      else
+        stops "$add_copy" "dist/copy.txt:$((lines + 1)): expected COLUMN ROW DEPTH_CM"
+      fi
+    done
+  done
+done
