@@ -14,7 +14,7 @@
 11. No plan cuts a protected cell or crosses unsurveyed water.
 12. A correction changes no cell that the survey didn't measure.
 13. Correcting a survey by some amount, and then by its opposite, leaves every answer as it was.
-14. The planner never plans on a survey that's dated after today.
+14. The planner never plans on a survey that's dated after today, or whose file stops partway through a line.
 
 ## Other rules
 - Where surveys from the same day overlap, the shallower reading governs, and then the lower id.

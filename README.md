@@ -28,6 +28,8 @@ Phosphates, width 5000 cm: 1030 cm, limited at (9, 7) by survey 1 of 2019-05-14
   ......##########################
 ```
 
+The planner refuses a survey's file that's empty or doesn't end with a line feed, with "the file may be cut short". For a survey with no readings, give it a comment line. **A cut just after a line ending can't be seen:** the readings after it are lost without warning, and an older survey may then hide a shoal. So compare a copy's size or checksum with the original's.
+
 ## Call it
 
 ```c

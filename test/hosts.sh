@@ -163,7 +163,7 @@ done
 
 # Tabs, comments in any language and the usual line endings lose no reading.
 for ending in '\n' '\r\n' '\r\r\n'; do
-  printf "# Relevé.${ending}0 0 900${ending}${ending}0\t0\t200" > dist/spaced.txt
+  printf "# Relevé.${ending}0 0 900${ending}${ending}0\t0\t200${ending}" > dist/spaced.txt
   printf 'chart 1 1 100\nadd 1 2026-03-02 dist/spaced.txt\nberth Here 0 0\nplan 0 0 100 2025-01-01\n' |
     dist/planner > dist/plan.out
   printf 'Here, width 100 cm: 200 cm, limited at (0, 0) by survey 1 of 2026-03-02\n  X\n' | diff - dist/plan.out

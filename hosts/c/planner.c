@@ -11,7 +11,8 @@
 //   dredge COLUMN ROW WIDTH_CM DATE DEPTH_CM
 //                                   like plan, but says what to dredge for that depth
 //
-// A line that begins with # is a comment. The first mistake ends the program.
+// A line that begins with # is a comment. The first mistake ends the program. A survey's file has
+// to end with a line feed, though the last command needn't.
 #include <ctype.h>
 #include <errno.h>
 #include <inttypes.h>
@@ -28,6 +29,7 @@ typedef struct {
   FILE *file;
   const char *name;
   long line_number;
+  bool has_line_feed;  // Whether a line has been read, and the latest ended with one.
   char *line;
   size_t capacity;
   char *words[MAX_WORDS];
@@ -76,6 +78,7 @@ static bool next_line(Input *input) {
   ssize_t length;
   while ((length = getline(&input->line, &input->capacity, input->file)) >= 0) {
     input->line_number++;
+    input->has_line_feed = input->line[length - 1] == '\n';
     refuse_unless_text(input, length);
     if (input->line[0] == '#') continue;
     input->word_count = 0;
@@ -144,6 +147,7 @@ static harbor_ReadingList read_readings(const Input *command, const char *path) 
     readings.data[readings.size++] =
         (harbor_Reading){.cell = cell_at(&input, 0), .depth_cm = number_at(&input, 2)};
   }
+  if (!input.has_line_feed) refuse(&input, "the file may be cut short");
   fclose(input.file);
   return readings;
 }
