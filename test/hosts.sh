@@ -292,3 +292,10 @@ for ending in '\n' '\r\n'; do
     done
   done
 done
+
+# An id has 64 bits. This one is 1 in its lowest 32.
+add_long="$add_base\nadd 4294967297 2026-11-20 dist/shoal.txt"
+plans "$add_long" "300 cm, limited at (1, 0) by survey 4294967297 of 2026-11-20"
+plans "$add_long\ncorrect 4294967297 50" "350 cm, limited at (1, 0) by survey 4294967297 of 2026-11-20"
+plans "$add_long\ncorrect 4294967297 50\nwithdraw 4294967297" "1400 cm, limited at (0, 0) by survey 1 of 2026-03-02"
+plans "add 202701061200 2026-03-02 dist/base.txt" "1400 cm, limited at (0, 0) by survey 202701061200 of 2026-03-02"
