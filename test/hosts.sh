@@ -299,3 +299,31 @@ plans "$add_long" "300 cm, limited at (1, 0) by survey 4294967297 of 2026-11-20"
 plans "$add_long\ncorrect 4294967297 50" "350 cm, limited at (1, 0) by survey 4294967297 of 2026-11-20"
 plans "$add_long\ncorrect 4294967297 50\nwithdraw 4294967297" "1400 cm, limited at (0, 0) by survey 1 of 2026-03-02"
 plans "add 202701061200 2026-03-02 dist/base.txt" "1400 cm, limited at (0, 0) by survey 202701061200 of 2026-03-02"
+
+# Every command takes an id of any length that fits, and it names the same survey in each.
+ids="9223372036854775807 -9223372036854775808"
+for bits in $(seq 2 62); do ids="$ids $(((1 << bits) - 1)) $((1 << bits)) $((-(1 << bits) - 1))"; done
+for id in $ids; do
+  add_shoal="$add_base\nadd $id 2026-11-20 dist/shoal.txt"
+  plans "$add_shoal\ncorrect $id 50" "350 cm, limited at (1, 0) by survey $id of 2026-11-20"
+  plans "$add_shoal\nwithdraw $id" "1400 cm, limited at (0, 0) by survey 1 of 2026-03-02"
+done
+
+for id in 9223372036854775808 -9223372036854775809 18446744073709551617 1x -; do
+  for command in "add $id 2026-11-20 dist/shoal.txt" "correct $id 50" "withdraw $id"; do
+    stops "$add_base\n$command" "input:4: bad number: $id"
+  done
+done
+
+# Each other number has 32 bits.
+for n in 2147483648 -2147483649 9223372036854775808; do
+  for command in "correct 1 $n" "berth Far $n 0" "berth Far 0 $n" "protect $n 0" "protect 0 $n" \
+    "plan $n 0 1000 2025-01-01" "plan 0 $n 1000 2025-01-01" "plan 0 0 $n 2025-01-01" \
+    "dredge 0 0 1000 2025-01-01 $n"; do
+    stops "$add_base\n$command" "input:4: bad number: $n"
+  done
+  for line in "$n 0 900" "0 $n 900" "0 0 $n"; do
+    echo "$line" > dist/copy.txt
+    stops "$add_copy" "dist/copy.txt:1: bad number: $n"
+  done
+done
