@@ -11,6 +11,8 @@
 //   dredge COLUMN ROW WIDTH_CM DATE DEPTH_CM
 //                                   like plan, but says what to dredge for that depth
 //
+// An ID is a signed number of 64 bits, and the other numbers have 32.
+//
 // A line that begins with # is a comment. The first mistake ends the program. A survey's file has
 // to end with a line feed, though the last command needn't.
 #include <ctype.h>
@@ -93,12 +95,19 @@ static bool next_line(Input *input) {
   return false;
 }
 
-static int32_t number_at(const Input *input, int index) {
+static int64_t number_within(const Input *input, int index, int64_t least, int64_t most) {
   char *end;
+  errno = 0;
   long long value = strtoll(input->words[index], &end, 10);
-  if (*end || value < INT32_MIN || value > INT32_MAX) refuse(input, "bad number: %s", input->words[index]);
-  return (int32_t)value;
+  if (*end || errno || value < least || value > most) refuse(input, "bad number: %s", input->words[index]);
+  return value;
 }
+
+static int32_t number_at(const Input *input, int index) {
+  return (int32_t)number_within(input, index, INT32_MIN, INT32_MAX);
+}
+
+static int64_t id_at(const Input *input, int index) { return number_within(input, index, INT64_MIN, INT64_MAX); }
 
 static harbor_Cell cell_at(const Input *input, int index) {
   return (harbor_Cell){.column = number_at(input, index), .row = number_at(input, index + 1)};
@@ -153,7 +162,7 @@ static harbor_ReadingList read_readings(const Input *command, const char *path) 
 }
 
 static void add_survey(Plan *plan, const Input *input) {
-  harbor_Survey survey = {.id = number_at(input, 1), .date = date_at(input, 2)};
+  harbor_Survey survey = {.id = id_at(input, 1), .date = date_at(input, 2)};
 
   // Such a survey would hide any shoal that's found before its date.
   if (is_after_today(input, survey.date) && is_real_day(survey.date)) refuse(input, "that date is in the future");
@@ -176,7 +185,8 @@ static void add_survey(Plan *plan, const Input *input) {
 static const char NO_SUCH_SURVEY[] = "there's no such survey";
 
 static void correct_survey(Plan *plan, const Input *input) {
-  int32_t id = number_at(input, 1), amount_cm = number_at(input, 2);
+  int64_t id = id_at(input, 1);
+  int32_t amount_cm = number_at(input, 2);
   harbor_NothingOrCorrectionError corrected = harbor_Chart_correct(&plan->chart, id, amount_cm);
   if (corrected.kind == harbor_NothingOrCorrectionError_ok) return;
 
@@ -370,7 +380,7 @@ int main(void) {
     } else if (is_command(&input, "correct", 2)) {
       correct_survey(&plan, &input);
     } else if (is_command(&input, "withdraw", 1)) {
-      if (!harbor_Chart_withdraw(&plan.chart, number_at(&input, 1))) refuse(&input, NO_SUCH_SURVEY);
+      if (!harbor_Chart_withdraw(&plan.chart, id_at(&input, 1))) refuse(&input, NO_SUCH_SURVEY);
     } else if (is_command(&input, "berth", 3)) {
       add_berth(&plan, &input);
     } else if (is_command(&input, "plan", 4)) {
