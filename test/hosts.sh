@@ -16,6 +16,9 @@ compile() {
 compile test_api
 dist/test_api
 
+compile test_memory
+dist/test_memory
+
 compile test_large
 dist/test_large
 
