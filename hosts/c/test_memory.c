@@ -1,19 +1,42 @@
 // Tests requests that run out of memory, made as README.md says.
 #include "meter.h"
 
-// What the latest request gave for its first berth.
+// What the latest request gave: its first berth's depth or volume, and a digest of every answer.
 static int64_t shown;
+static uint64_t digest;
+
+static void mix(int64_t value) { digest = (digest ^ (uint64_t)value) * 1099511628211u + 1; }
+
+static void mix_route(const harbor_WaypointList *route, const harbor_OldSurveyList *old) {
+  for (size_t i = 0; i < route->size; i++) mix(route->data[i].x), mix(route->data[i].y);
+  for (size_t i = 0; i < old->size; i++) mix(old->data[i].id);
+}
 
 static void use_passages(const harbor_AnswerListOrRequestError *answers) {
-  CHECK(answers->kind == harbor_AnswerListOrRequestError_ok);
-  CHECK(answers->ok.data[0].kind == harbor_Answer_found);
-  shown = answers->ok.data[0].found.depth_cm;
+  digest = answers->kind;
+  if (answers->kind != harbor_AnswerListOrRequestError_ok) return;
+  for (size_t i = 0; i < answers->ok.size; i++) {
+    mix(answers->ok.data[i].kind);
+    if (answers->ok.data[i].kind != harbor_Answer_found) continue;
+    const harbor_Passage *found = &answers->ok.data[i].found;
+    if (i == 0) shown = found->depth_cm;
+    mix(found->depth_cm), mix(found->limiting_cell.column), mix(found->limiting_cell.row);
+    mix_route(&found->route, &found->old_surveys);
+  }
 }
 
 static void use_plans(const harbor_DredgingAnswerListOrDredgingError *answers) {
-  CHECK(answers->kind == harbor_DredgingAnswerListOrDredgingError_ok);
-  CHECK(answers->ok.data[0].kind == harbor_DredgingAnswer_found);
-  shown = answers->ok.data[0].found.volume_m3;
+  digest = answers->kind;
+  if (answers->kind != harbor_DredgingAnswerListOrDredgingError_ok) return;
+  for (size_t i = 0; i < answers->ok.size; i++) {
+    mix(answers->ok.data[i].kind);
+    if (answers->ok.data[i].kind != harbor_DredgingAnswer_found) continue;
+    const harbor_DredgingPlan *plan = &answers->ok.data[i].found;
+    if (i == 0) shown = plan->volume_m3;
+    mix(plan->volume_m3);
+    for (size_t j = 0; j < plan->shoals.size; j++) mix(plan->shoals.data[j].cuts.size);
+    mix_route(&plan->route, &plan->old_surveys);
+  }
 }
 
 static harbor_TryStatus ask_for_passages(const harbor_Chart *chart, const harbor_Request *request,
@@ -65,8 +88,55 @@ static void test_a_passage_still_fits_after_a_plan_that_does_not(void) {
   harbor_drop_Chart(&chart);
 }
 
+enum { COLUMNS = 40, ROWS = 12, BERTHS = 5 };
+
+// Asks for passages, or for plans, in a way that depends only on the seed. One in eight is refused.
+static harbor_TryStatus ask(const harbor_Chart *chart, unsigned seed, bool is_plan) {
+  harbor_Cell berths[BERTHS], pipeline = cell(seed % COLUMNS, 5);
+  for (unsigned i = 0; i < BERTHS; i++) berths[i] = cell((seed + 9 * i) % COLUMNS, (seed + 5 * i) % ROWS);
+  harbor_Request request = request_from(cell(2, 6), seed % 8 == 0 ? 0 : 100 + 100 * (seed % 3));
+  harbor_CellSlice all = {berths, BERTHS};
+  if (is_plan) return ask_for_plans(chart, &request, all, 1200, (harbor_CellSlice){&pipeline, 1});
+  return ask_for_passages(chart, &request, all);
+}
+
+// However a request ends, it holds nothing afterwards, and the chart gives the same answers.
+static void test_each_allocation_of_any_request_may_fail(unsigned seed) {
+  srand(seed);
+  harbor_Chart chart = new_chart(COLUMNS, ROWS, 100);
+  for (int id = 1; id <= 3; id++) {
+    harbor_Reading readings[COLUMNS * ROWS];
+    size_t count = 0;
+    for (int i = 0; i < COLUMNS * ROWS; i++) {
+      if (rand() % 4 > 0) readings[count++] = reading(i % COLUMNS, i / COLUMNS, 1000 + 100 * (rand() % 5));
+    }
+    add(&chart, id, 2022 + id, readings, count);
+  }
+
+  size_t before = meter.held;
+  for (int is_plan = 0; is_plan <= 1; is_plan++) {
+    CHECK(ask(&chart, seed, is_plan) == harbor_RETURNED && meter.held == before);
+    uint64_t expected = digest;
+    for (size_t successes = 0;; successes++) {
+      meter.allocations_left = successes;
+      harbor_TryStatus status = ask(&chart, seed, is_plan);
+      meter.allocations_left = SIZE_MAX;
+      CHECK(meter.held == before);
+      if (status == harbor_RETURNED) break;
+      CHECK(status == harbor_OUT_OF_MEMORY);
+      CHECK(ask(&chart, seed, is_plan) == harbor_RETURNED && digest == expected);
+    }
+    CHECK(digest == expected);
+  }
+
+  // The chart can still be changed, and freed.
+  CHECK(harbor_Chart_withdraw(&chart, 2));
+  harbor_drop_Chart(&chart);
+}
+
 int main(void) {
   harbor_use_allocator(&metered);
+  for (unsigned seed = 0; seed < 24; seed++) test_each_allocation_of_any_request_may_fail(seed);
   test_a_passage_still_fits_after_a_plan_that_does_not();
   CHECK(meter.held == 0);
 }
