@@ -15,6 +15,7 @@
 12. A correction changes no cell that the survey didn't measure.
 13. Correcting a survey by some amount, and then by its opposite, leaves every answer as it was.
 14. The planner never plans on a survey that's dated after today, or whose file stops partway through a line.
+15. Made as README.md shows, a request that runs out of memory, at any point, leaves the chart usable and no more memory held than before.
 
 ## Other rules
 - Where surveys from the same day overlap, the shallower reading governs, and then the lower id.

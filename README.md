@@ -86,7 +86,7 @@ Two more calls are `harbor_Chart_withdraw(&chart, id)`, and `harbor_Chart_soundi
 - **A route** runs through the centers and corners of cells, in eight directions. Its waypoints count half cells, so one is `x * cell_cm / 2` centimeters from the chart's edge. A slanting or winding channel that only just fits the vessel can be missed. In trials, a gap had to be up to 0.7 of a cell wider than the vessel, so smaller cells miss less.
 - **Check for survey dates in the future** before you add a survey. The library has no clock, so it doesn't refuse them. A survey whose year is mistyped as 2062 governs its cells until it's withdrawn, hides any shoal that's surveyed there in the meantime, and isn't reported as old. A vessel could be sent over that shoal. The planner refuses to `add` a survey from after today, by the computer's local date, with "that date is in the future". A wrong date that's already past can't be seen.
 - **Bad input** is refused, and changes nothing.
-- **Running out of memory** ends the process, unless the call is inside `harbor_TRY` (out/harbor_rt.h). If an add or a withdrawal stops there, its chart is lost, and may show false depths. Don't use or drop it, and build another from your files. A chart survives a request for passages or dredging plans that stops, if the heap that you gave `harbor_TRY` is NULL. With any other heap, all that was made with it is lost.
+- **Running out of memory** ends the process, unless you make the call as [shown below](#survive-running-out-of-memory).
 - **Threads** may read one chart at once, but nothing else may use it during an add, a correction or a withdrawal.
 
 On 2,000 by 2,000 cells of open water, with a vessel 100 cells wide, ten berths behind one shoal took under 3 s and 380 MB, and on 6,000 by 6,000, 31 s and 3.3 GB. Berths that cross different shoals share less work: ten with a depth each took 14 s on the smaller chart. An add checks the id of every survey, so adding 100,000 small ones took 8 s. A withdrawal rereads all the surveys that remain, at some 70 million readings a second.
@@ -156,6 +156,39 @@ Phosphates, width 5000 cm, depth 1100 cm: dredge 15960 m3
 
 On 2,000 by 2,000 cells, with a vessel 100 cells wide, ten berths behind one bar took 4 s and 450 MB. With every cell too shallow they took 12 to 20 s and 520 MB, and on 4,000 by 4,000, 66 s and 1.9 GB. At the end of a shallow channel that winds through all of the smaller chart, they took 17 s and 1.2 GB.
 
+## Survive running out of memory
+
+Make each request inside `harbor_TRY` (out/harbor_rt.h), with a new heap of its own. If it runs out at any point, the status is `harbor_OUT_OF_MEMORY`, the chart is kept, and all the memory that the request took is given back. Here `use_passages` and `use_plans` are your own functions, which get the answers or the refusal.
+
+```c
+static harbor_TryStatus ask_for_passages(const harbor_Chart *chart, const harbor_Request *request,
+                                         harbor_CellSlice berths) {
+  harbor_Heap heap = {0};
+  harbor_AnswerListOrRequestError answers;
+  harbor_TryStatus status = harbor_TRY(&heap, answers = harbor_Chart_passages(chart, request, berths));
+  if (status == harbor_RETURNED) use_passages(&answers);
+  harbor_free_heap(&heap);  // This frees the answers too.
+  return status;
+}
+
+static harbor_TryStatus ask_for_plans(const harbor_Chart *chart, const harbor_Request *request,
+                                      harbor_CellSlice berths, int32_t depth_cm, harbor_CellSlice protect) {
+  harbor_Heap heap = {0};
+  harbor_DredgingAnswerListOrDredgingError answers;
+  harbor_TryStatus status =
+      harbor_TRY(&heap, answers = harbor_Chart_dredging_plans(chart, request, berths, depth_cm, protect));
+  if (status == harbor_RETURNED) use_plans(&answers);
+  harbor_free_heap(&heap);  // This frees the answers too.
+  return status;
+}
+```
+
+- **Free the answers with `harbor_free_heap`,** however the request ended, or it leaks. They last until then, so copy what you want to keep, and don't move the heap in the meantime. Don't give them to a plain `harbor_drop_…`, which is for answers that were made without a heap.
+- **A NULL heap leaks.** With `harbor_TRY(NULL, …)` the chart is kept, but a request that runs out never gives back what it took. Nor does one that you leave by a longjmp from `harbor_on_stop`.
+- **Never give a request a heap that holds the chart,** or answers that you still need. If it runs out, all that was made with that heap is lost.
+- **To cap a request's memory,** start with `harbor_Heap heap = {.limit = bytes}`.
+- **If an add or a withdrawal runs out,** its chart is lost, and may show false depths. Don't use or drop it, and build another from your files. The lost chart leaks, unless it was made with a heap of its own, which every add, correction, withdrawal and drop of it then has to use.
+
 ## What's proved
 
 These hold for charts of any size, after any adds, corrections and withdrawals. Here a route is one that runs through the centers and corners of cells, in eight directions: along a row, a column or a diagonal.
@@ -207,6 +240,7 @@ The claims are on the exports in harbor.stet, and promises.stet and plan_promise
 
 ### Only tested
 - Which of several equally good routes is returned, for a passage or a plan, and that a berth gets the same one alone as with other berths.
-- The C interface, threads that share a chart, and the planner. test/hosts.sh runs the programs in hosts/c/, one of them on 2,000 by 2,000 cells.
+- The C interface, threads that share a chart, and the planner. test/hosts.sh runs the programs in hosts/c/, two of them on 2,000 by 2,000 cells.
+- That a request which runs out of memory keeps the chart, and gives back what it took. hosts/c/test_memory.c is compiled with the two functions above, and has each allocation fail in turn.
 
 In case a claim itself is wrong, answers are also compared with two slow models. tests/histories.tests adds, corrects and withdraws random surveys in harbors of up to 28 by 28 or 130 by 6 cells, with six sizes of cell, and checks every cell and every part of each answer. tests/random_plans.tests does the same for dredging plans. passage.tests sweeps a vessel between its waypoints, on grids of up to 9 by 9.

@@ -16,7 +16,8 @@ compile() {
 compile test_api
 dist/test_api
 
-compile test_memory
+sed -n '/^static harbor_TryStatus ask_for_/,/^}/p' README.md > dist/readme_requests.h
+compile test_memory -iquote dist hosts/c/test_memory.c
 dist/test_memory
 
 compile test_large

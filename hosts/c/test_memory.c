@@ -39,26 +39,8 @@ static void use_plans(const harbor_DredgingAnswerListOrDredgingError *answers) {
   }
 }
 
-static harbor_TryStatus ask_for_passages(const harbor_Chart *chart, const harbor_Request *request,
-                                         harbor_CellSlice berths) {
-  harbor_AnswerListOrRequestError answers;
-  harbor_TryStatus status = harbor_TRY(NULL, answers = harbor_Chart_passages(chart, request, berths));
-  if (status != harbor_RETURNED) return status;
-  use_passages(&answers);
-  if (answers.kind == harbor_AnswerListOrRequestError_ok) harbor_drop_AnswerList(&answers.ok);
-  return status;
-}
-
-static harbor_TryStatus ask_for_plans(const harbor_Chart *chart, const harbor_Request *request,
-                                      harbor_CellSlice berths, int32_t depth_cm, harbor_CellSlice protect) {
-  harbor_DredgingAnswerListOrDredgingError answers;
-  harbor_TryStatus status =
-      harbor_TRY(NULL, answers = harbor_Chart_dredging_plans(chart, request, berths, depth_cm, protect));
-  if (status != harbor_RETURNED) return status;
-  use_plans(&answers);
-  if (answers.kind == harbor_DredgingAnswerListOrDredgingError_ok) harbor_drop_DredgingAnswerList(&answers.ok);
-  return status;
-}
+// test/hosts.sh copies ask_for_passages and ask_for_plans to here from README.md.
+#include "readme_requests.h"
 
 static harbor_Request request_from(harbor_Cell entrance, int32_t width_cm) {
   return (harbor_Request){entrance, width_cm, .old_before = {.year = 2025, .month = 1, .day = 1}};
@@ -134,9 +116,30 @@ static void test_each_allocation_of_any_request_may_fail(unsigned seed) {
   harbor_drop_Chart(&chart);
 }
 
+// A chart with a heap of its own outlasts a request that runs out. An add that does gives it all back.
+static void test_a_chart_with_a_heap(void) {
+  static harbor_Heap heap;
+  static harbor_Chart chart;
+  static harbor_Reading readings[100000];
+  for (int i = 0; i < 100000; i++) readings[i] = reading(i % COLUMNS, i / COLUMNS % ROWS, 1100);
+  CHECK(harbor_TRY(&heap, chart = new_chart(COLUMNS, ROWS, 100)) == harbor_RETURNED);
+  CHECK(harbor_TRY(&heap, add(&chart, 1, 2026, readings, COLUMNS * ROWS)) == harbor_RETURNED);
+
+  size_t before = meter.held;
+  meter.allocations_left = 1;
+  CHECK(ask(&chart, 3, false) == harbor_OUT_OF_MEMORY && meter.held == before);
+  meter.allocations_left = SIZE_MAX;
+  CHECK(ask(&chart, 3, false) == harbor_RETURNED && shown == 1100);
+
+  heap.limit = heap.size;
+  CHECK(harbor_TRY(&heap, add(&chart, 2, 2026, readings, 100000)) == harbor_OUT_OF_MEMORY);
+  CHECK(meter.held == 0);
+}
+
 int main(void) {
   harbor_use_allocator(&metered);
   for (unsigned seed = 0; seed < 24; seed++) test_each_allocation_of_any_request_may_fail(seed);
   test_a_passage_still_fits_after_a_plan_that_does_not();
+  test_a_chart_with_a_heap();
   CHECK(meter.held == 0);
 }
