@@ -23,6 +23,9 @@ dist/test_memory
 compile test_large
 dist/test_large
 
+compile test_sparse
+dist/test_sparse
+
 compile planner
 dist/planner < demo/plan.txt > dist/plan.out
 diff demo/expected.txt dist/plan.out
