@@ -8,6 +8,7 @@
 
 static struct {
   size_t held;              // the bytes that the library has now
+  size_t taken;             // all that it has ever been given
   size_t allowed;           // the most that it may have
   size_t allocations_left;  // how many more succeed
 } meter = {.allowed = SIZE_MAX, .allocations_left = SIZE_MAX};
@@ -26,6 +27,7 @@ static void *meter_resize(void *block, size_t size) {
   CHECK(label);
   label->size = size;
   meter.held = others + size;
+  meter.taken += size;
   meter.allocations_left--;
   return label + 1;
 }

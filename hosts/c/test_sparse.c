@@ -1,7 +1,7 @@
 // Tests that unsurveyed cells don't make each further berth slower, and prints the times.
 // Usage: test_sparse [UNIT]. Channels are 30 units wide, and a unit is 2 cells unless it's given.
 #include <time.h>
-#include "check.h"
+#include "meter.h"
 
 enum { BERTHS = 20 };
 
@@ -49,6 +49,38 @@ static Harbor corner(int side) {
   return harbor;
 }
 
+// Joins two squares that are as wide as a channel, given by their top left corners.
+static void dig(Harbor *harbor, harbor_Cell from, harbor_Cell to) {
+  int across = to.column - from.column, along = to.row - from.row, steps = abs(across) + abs(along) + 1;
+  for (int i = 0; i <= steps; i++) {
+    flood(harbor, from.column + across * i / steps, from.row + along * i / steps, 30, 30);
+  }
+}
+
+// A channel that doubles back and crosses itself on its way to a quay at the bottom, among patches
+// and spot soundings. So neither the chart nor any of its rows can be cropped.
+static Harbor random_harbor(unsigned seed) {
+  srand(seed);
+  int columns = 2000 + rand() % 500, rows = 2000 + rand() % 500, quay = rand() % (columns - 250);
+  Harbor harbor = new_harbor(columns, rows);
+  flood(&harbor, 0, 0, 30, 30);
+  harbor_Cell at = cell(0, 0);
+  for (int bends = 1 + rand() % 3; bends >= 0; bends--) {
+    int column = bends > 0 ? rand() % (columns - 30) : quay, row = rand() % (rows - 70);
+    dig(&harbor, at, cell(column, row));
+    at = cell(column, row);
+  }
+  dig(&harbor, at, cell(quay, rows - 30));
+  flood(&harbor, quay, rows - 30, 250, 30);
+  place_berths(&harbor, quay + 240, rows - 6, -10, 0);
+
+  for (int i = 0; i < 300; i++) {
+    int side = i < 10 ? 1 + rand() % 30 : 1, left = rand() % (columns - 30), top = rand() % (rows - 70);
+    flood(&harbor, left, top, side, side);
+  }
+  return harbor;
+}
+
 static size_t count_water(const Harbor *harbor) {
   size_t count = 0;
   for (size_t i = 0; i < (size_t)harbor->columns * harbor->rows; i++) count += harbor->is_water[i];
@@ -75,13 +107,17 @@ static harbor_Chart chart_of(const Harbor *harbor) {
   return chart;
 }
 
-// Checks the passages to the first few berths, and returns the processor's seconds.
-static double time_passages(const Harbor *harbor, const harbor_Chart *chart, int count) {
+// The processor's time, and all the memory that was asked for, which a busy machine doesn't change.
+typedef struct { double seconds, megabytes; } Cost;
+
+// Checks the passages to the first few berths.
+static Cost cost_of_passages(const Harbor *harbor, const harbor_Chart *chart, int count) {
   harbor_Request request = {harbor->entrance, 1000 * unit, .old_before = {.year = 2025, .month = 1, .day = 1}};
   clock_t start = clock();
+  meter.taken = 0;
   harbor_AnswerListOrRequestError answers =
       harbor_Chart_passages(chart, &request, (harbor_CellSlice){harbor->berths, count});
-  double seconds = (double)(clock() - start) / CLOCKS_PER_SEC;
+  Cost cost = {(double)(clock() - start) / CLOCKS_PER_SEC, meter.taken / 1e6};
 
   CHECK(answers.kind == harbor_AnswerListOrRequestError_ok);
   for (int i = 0; i < count; i++) {
@@ -92,7 +128,7 @@ static double time_passages(const Harbor *harbor, const harbor_Chart *chart, int
     CHECK(found->limiting_cell.row == harbor->berths[i].row);
   }
   harbor_drop_AnswerList(&answers.ok);
-  return seconds;
+  return cost;
 }
 
 // Compares the harbor with a straight channel that has as much water, and no land.
@@ -100,24 +136,33 @@ static void test_land_costs_further_berths_nothing(const char *name, Harbor harb
   int length = count_water(&harbor) / (30 * unit * unit);
   Harbor straight = strip(length, 30, length);
   harbor_Chart chart = chart_of(&straight);
-  double without_land = time_passages(&straight, &chart, BERTHS);
+  Cost without_land = cost_of_passages(&straight, &chart, BERTHS);
   harbor_drop_Chart(&chart);
 
   chart = chart_of(&harbor);
-  double first = time_passages(&harbor, &chart, 1), all = time_passages(&harbor, &chart, BERTHS);
+  Cost first = cost_of_passages(&harbor, &chart, 1), all = cost_of_passages(&harbor, &chart, BERTHS);
   harbor_drop_Chart(&chart);
-  printf("%s: one berth %.2f s, all %.2f s, and without land %.2f s\n", name, first, all, without_land);
+  printf("%s: one berth %.2f s, all %.2f s, and without land %.2f s\n", name, first.seconds, all.seconds,
+         without_land.seconds);
   fflush(stdout);
 
-  // Each term is doubled or more, to allow for a busy machine.
-  CHECK(all < 2 * first + 3 * without_land);
+  // The times have a wider margin, since they vary from run to run.
+  CHECK(all.seconds < 2 * first.seconds + 3 * without_land.seconds);
+  CHECK(all.megabytes < first.megabytes + 2 * without_land.megabytes);
   free(harbor.is_water);
   free(straight.is_water);
 }
 
 int main(int argc, char **argv) {
+  harbor_use_allocator(&metered);
   if (argc > 1) unit = atoi(argv[1]);
   CHECK(unit >= 1);
   test_land_costs_further_berths_nothing("a strip", strip(600, 600, 300));
   test_land_costs_further_berths_nothing("a corner", corner(800));
+
+  // These are larger, so they keep to one size.
+  unit = 1;
+  for (unsigned seed = 1; seed <= 5; seed++) {
+    test_land_costs_further_berths_nothing("a random harbor", random_harbor(seed));
+  }
 }
