@@ -4,7 +4,8 @@ import ./lattice { Waypoint }
 import ./model
 
 fn expect_to_match_the_model(depths: Grid, width_cm: Int) {
-  least = least_depths(Bed(depths), Footprint(width_cm, model.cell_cm))
+  bed = Bed(depths)
+  least = least_depths(bed, Stretches(bed), Footprint(width_cm, model.cell_cm))
   for y in 0..=2 * depths.rows {
     for x in y % 2..=2 * depths.columns by 2 {
       expected = model.shallowest(depths, model.cells_under(depths, width_cm, F64(x), F64(y)))
@@ -28,4 +29,9 @@ test "a rock shoals a disc around it, up to widths that the chart can't hold" {
   }
 
   expect_to_match_the_model(depths, each(1, 1000, 1001, 1300, 1301, 2100, 2101, 2_147_483_647))
+}
+
+test "rows that land cuts into several stretches have the same depths" (seed: u32) {
+  var rng = random.new(seed)
+  expect_to_match_the_model(model.random_patches(edit rng), model.random_width(edit rng))
 }

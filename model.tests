@@ -22,6 +22,24 @@ pub fn random_grid(edit rng: random.Rng) -> Grid {
   depths
 }
 
+// A grid of 60 by 5 cells, with a few patches of water. The land between two of them in a row is
+// from one cell wide to most of the grid.
+pub fn random_patches(edit rng: random.Rng) -> Grid {
+  var depths = Grid(60, 5)
+  date = Date { year: 2020, month: 1, day: 1 }
+  for _ in 0..6 {
+    (column, row) = (rng.below(66) - 6, rng.below(5) - 3)
+    (columns, rows) = (1 + rng.below(12), 1 + rng.below(8))
+    for cell in cells_around(depths).filter(each_cell => depths.has(each_cell)) {
+      if 0 <= cell.column - column < columns and 0 <= cell.row - row < rows {
+        depths.offer(cell, Sounding { survey_id: 2020, date, depth_cm: i32(rng.below(20)) })
+      }
+    }
+  }
+
+  depths
+}
+
 // Widths at which the rim just touches a cell are common, and so are those a centimeter wider.
 pub fn random_width(edit rng: random.Rng) -> Int {
   if rng.below(2) == 0 { 1 + rng.below(400) } else { cell_cm * (1 + rng.below(5)) + rng.below(2) }

@@ -10,6 +10,7 @@ import ./lattice { Field, Path, Waypoint, center_of, is_route }
 import ./promises
 import ./search
 import ./shoal { Crossing, Trial }
+import ./stretches { Stretches }
 
 // A survey from before the request's `old_before`.
 pub data OldSurvey { date: Date, id: Int }
@@ -80,7 +81,7 @@ pub fn Approach.of(depths: Grid, vessel: Footprint, start: Waypoint) -> Approach
   }
 
   bed = Bed(depths)
-  least = clearance.least_depths(bed, vessel)
+  least = clearance.least_depths(bed, Stretches(bed), vessel)
   if least.at(start) == impassable { return none }
 
   deepest = search.deepest_from(least, start)

@@ -13,6 +13,7 @@ import ./grid { Cell, Depth, Grid, impassable }
 import ./lattice { Field, Path, Waypoint, is_route }
 import ./promises
 import ./search
+import ./stretches { Stretches }
 import ./sweep { Sweep }
 
 // A deepest route, and the water that it crosses.
@@ -141,7 +142,7 @@ fn Crossing.try_dredging(self, cells: [Cell], first: Size) -> Trial {
   claim result.cells == cells and result.first == first and @can_use(result)
 
   ranks = @ranked_bed(cells, first)
-  least = clearance.least_depths(ranks, @vessel)
+  least = clearance.least_depths(ranks, Stretches(ranks), @vessel)
   proof ranks_under_the_vessel(self, cells, first, ranks, least)
   best = search.deepest_from(least, @route[0])
   Trial { cells, first, least, best }

@@ -2,18 +2,38 @@
 
 part of clearance
 
-spec fn is_right_line(line: [i32], bed: Bed, vessel: Footprint, y: Int) -> Bool {
-  line.size == bed.columns
-    and every i, depth in line { is_least_under(depth, bed, vessel, 2 * i + y % 2, y) }
+// A line is impassable beyond its end.
+spec fn depth_in(line: [i32], i: Int) -> i32 { line.get(i) else impassable }
+
+spec fn is_blank(line: [i32]) -> Bool {
+  every depth in line { depth == impassable }
 }
 
-// Each column has its least depth over these rows.
-spec fn are_strips(strips: [i32], bed: Bed, rows: Span) -> Bool {
-  strips.size == bed.columns and every column, depth in strips {
-    (every row in rows.start..rows.end { depth <= bed.depth(column, row) })
-      and (depth == i32.max_value()
-        or any row in rows.start..rows.end { depth == bed.depth(column, row) })
-  }
+spec fn is_right_at(line: [i32], i: Int, bed: Bed, vessel: Footprint, y: Int) -> Bool {
+  is_least_under(depth_in(line, i), bed, vessel, 2 * i + y % 2, y)
+}
+
+spec fn is_right_line(line: [i32], bed: Bed, vessel: Footprint, y: Int) -> Bool {
+  opaque
+  every i: Size { is_right_at(line, i, bed, vessel, y) }
+}
+
+spec fn is_between_land(stretch: Span, bed: Bed, row: Int) -> Bool {
+  0 <= stretch.start < stretch.end <= bed.columns
+    and bed.depth(stretch.start - 1, row) == impassable
+    and bed.depth(stretch.end, row) == impassable
+}
+
+// Each of the columns has its least depth over these rows.
+spec fn are_strips(strips: [i32], bed: Bed, columns: Span, rows: Span) -> Bool {
+  0 <= columns.start
+    and columns.start + strips.size == columns.end
+    and columns.end <= bed.columns
+    and every i, depth in strips {
+      (every row in rows.start..rows.end { depth <= bed.depth(columns.start + i, row) })
+        and (depth == i32.max_value()
+          or any row in rows.start..rows.end { depth == bed.depth(columns.start + i, row) })
+    }
 }
 
 // Like `is_least_under`, for just the strips that are at least `across` from the center.
@@ -41,17 +61,20 @@ proof fn take_in_strips(
   x: Int,
   y: Size,
   strips: [i32],
+  columns: Span,
   rows: Span,
   left: Size,
   right: Size,
   depth: i32,
 ) {
-  require left <= right < strips.size, x == left + right + 1, right - left - 1 <= vessel.radius()
+  require columns.start <= left <= right < columns.end
+  require x == left + right + 1, right - left - 1 <= vessel.radius()
   require rows == span_around(y, vessel.half_chord(max(0, right - left - 1)))
-  require are_strips(strips, bed, rows), is_least_beyond(depth, bed, vessel, x, y, right - left + 1)
+  require are_strips(strips, bed, columns, rows)
+  require is_least_beyond(depth, bed, vessel, x, y, right - left + 1)
 
   claim is_least_beyond(
-    min(depth, min(strips[left], strips[right])),
+    min(depth, min(strips[left - columns.start], strips[right - columns.start])),
     bed,
     vessel,
     x,
@@ -74,18 +97,40 @@ proof fn all_strips_make_the_disc(
   prove vessel.covers(x, y, x / 2, y / 2) and depth <= bed.depth(x / 2, y / 2)
 }
 
-proof fn overhang_is_impassable(bed: Bed, vessel: Footprint, x: Int, y: Int) {
-  require Int.min_value() <= min(x, y), max(x, y) <= Int.max_value()
-  require min(min(x, 2 * bed.columns - x), min(y, 2 * bed.rows - y)) <= vessel.radius()
+proof fn lines_cover_the_waypoint(least: Field<i32>, bed: Bed, vessel: Footprint, point: Waypoint) {
+  require least.outside == impassable, least.lines.size >= 2 * bed.rows
+  require every y in 0..least.lines.size { is_right_line(least.lines[y], bed, vessel, y) }
+  claim is_least_under(least.at(point), bed, vessel, point.x, point.y)
+
+  if 0 <= point.x < 2 * bed.columns and 0 <= point.y < least.lines.size {
+    unfold is_right_line(least.lines[point.y], bed, vessel, point.y)
+    prove is_right_at(least.lines[point.y], point.x / 2, bed, vessel, point.y)
+  } else {
+    land_is_impassable(bed, vessel, point.x, point.y)
+  }
+}
+
+proof fn land_is_impassable(bed: Bed, vessel: Footprint, x: Int, y: Int) {
+  require bed.depth(x.floor_div(2), y.floor_div(2)) == impassable
   claim is_least_under(impassable, bed, vessel, x, y)
 
-  column = x.floor_div(2)
-  row = y.floor_div(2)
-  if min(x, 2 * bed.columns - x) <= vessel.radius() {
-    outside = if x <= vessel.radius() { min(column, -1) } else { max(column, bed.columns) }
-    footprint.covers_within_radius(vessel, x, y, outside, row)
+  prove vessel.covers(x, y, x.floor_div(2), y.floor_div(2))
+}
+
+proof fn overhang_is_impassable(bed: Bed, stretch: Span, vessel: Footprint, x: Size, y: Size) {
+  require is_between_land(stretch, bed, y / 2), stretch.start <= x / 2 < stretch.end
+
+  spec across = min(x - 2 * stretch.start, 2 * stretch.end - x)
+
+  require min(across, min(y, 2 * bed.rows - y)) <= vessel.radius()
+
+  claim is_least_under(impassable, bed, vessel, x, y)
+
+  if across <= vessel.radius() {
+    outside = if across == x - 2 * stretch.start { stretch.start - 1 } else { stretch.end }
+    footprint.covers_within_radius(vessel, x, y, outside, y / 2)
   } else {
-    outside = if y <= vessel.radius() { min(row, -1) } else { max(row, bed.rows) }
-    footprint.covers_within_radius(vessel, x, y, column, outside)
+    outside = if y <= vessel.radius() { -1 } else { max(y / 2, bed.rows) }
+    footprint.covers_within_radius(vessel, x, y, x / 2, outside)
   }
 }
