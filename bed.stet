@@ -1,6 +1,8 @@
 // A harbor's depths as plain numbers, which let loops use vector instructions.
 
-import ./grid { Cell, Grid, Positive, impassable }
+import ./footprint { Span }
+import ./grid { Cell, Grid, Positive, Sounding, impassable }
+import ./stretches { Stretches }
 
 // Each cell's depth, by row and then column. An unsurveyed cell is `impassable`.
 pub type Bed {
@@ -17,6 +19,15 @@ pub fn Bed.new(depths: Grid) -> Bed {
   Bed { columns: depths.columns, rows: depths.rows, cells }
 }
 
+pub fn Bed.of_land(columns: Positive, rows: Positive) -> Bed {
+  claim result.columns == columns and result.rows == rows
+  claim every column: Int {
+    every row: Int { result.depth(column, row) == impassable }
+  }
+
+  Bed { columns, rows, cells: List.filled(rows, List.filled(columns, impassable)) }
+}
+
 pub spec fn Bed.depth(self, column: Int, row: Int) -> i32 {
   if 0 <= column < @columns and 0 <= row < @rows { @cells[row][column] } else { impassable }
 }
@@ -31,20 +42,42 @@ pub spec fn Bed.has(self, cell: Cell) -> Bool {
   0 <= cell.column < @columns and 0 <= cell.row < @rows
 }
 
-// Returns a bed that's as deep as can be where this one is deeper than `depth`, and else
-// impassable.
-pub fn Bed.deeper_than(self, depth: i32) -> Bed {
-  claim result.columns == @columns and result.rows == @rows
+// Makes the bed as deep as can be where the chart is deeper than `depth`, and else impassable. Its
+// land is that already, so this only visits the water.
+pub fn Bed.open_where_deeper(edit self, depths: Grid, water: Stretches, depth: i32) {
+  proved require water.fit(self), water.cover(depths)
+
+  claim @columns == old @columns and @rows == old @rows
   claim every column: Int {
     every row: Int {
-      result.depth(column, row)
-        == if @depth(column, row) > depth { i32.max_value() } else { impassable }
+      @depth(column, row) == opened(depths.depth(column, row), depth)
     }
   }
 
-  cells =
-    @cells.map(line => line.map(held => if held > depth { i32.max_value() } else { impassable }))
-  Bed { columns: @columns, rows: @rows, cells }
+  for row, spans in water.rows { open_line(edit @cells[row], depths.cells[row], spans, depth) }
+}
+
+fn open_line(edit line: [i32], soundings: [Sounding?], spans: [Span], depth: i32) {
+  proved require soundings.size == line.size, stretches.are_apart(spans, line.size)
+
+  claim every i in 0..line.size {
+    line[i]
+      == if stretches.is_in(spans, i) {
+        opened(soundings[i]?.depth_cm else impassable, depth)
+      } else {
+        (old line)[i]
+      }
+  }
+
+  for span in spans {
+    for i in span.start..span.end {
+      line[i] = opened(soundings[i]?.depth_cm else impassable, depth)
+    }
+  }
+}
+
+fn opened(held: i32, depth: i32) -> i32 {
+  if held > depth { i32.max_value() } else { impassable }
 }
 
 // Makes a cell at least this deep.

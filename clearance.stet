@@ -8,13 +8,21 @@ import ./grid { impassable }
 import ./lattice { Field, Waypoint }
 import ./stretches { Stretches }
 
-// A waypoint is `impassable` if its footprint covers a cell that's unsurveyed or off the chart.
-pub fn least_depths(bed: Bed, water: Stretches, vessel: Footprint) -> Field<i32> {
-  proved require water.fit(bed)
+// A waypoint is `impassable` if its footprint covers a cell that's unsurveyed or off the chart. The
+// result reuses the memory of `spare`.
+pub fn least_depths(
+  bed: Bed,
+  water: Stretches,
+  vessel: Footprint,
+  take spare: Field<i32> = lattice.blank(impassable),
+) -> Field<i32> {
+  proved require water.fit(bed), spare.is_all(impassable)
 
   claim result.outside == impassable and are_least_depths(result, bed, vessel)
 
-  var lines = List.filled(2 * bed.rows, List<i32>())
+  var lines = spare.lines
+  lines.truncate(2 * bed.rows)
+  lines.grow_to(2 * bed.rows, [])
   for y in 0..2 * bed.rows {
     invariant lines.size == 2 * bed.rows and every j, line in lines {
       if j < y { is_right_line(line, bed, vessel, j) } else { is_blank(line) }

@@ -59,7 +59,7 @@ pub fn find_all(
 // The work that all of a request's berths share.
 pub type Approach {
   pub readonly depths: read Grid,
-  bed: Bed,
+  water: Stretches,
   pub readonly vessel: Footprint,
   pub readonly start: Waypoint,
   // The least depth under the vessel at each waypoint.
@@ -67,7 +67,13 @@ pub type Approach {
   // The depth of the deepest route from the start to each waypoint.
   deepest: Field<i32>,
 }
-  claim @bed.is_copy_of(@depths) and clearance.are_least_depths(@least, @bed, @vessel)
+  claim @water.cover(@depths) and @water.confine(@least, impassable)
+  claim every point: Waypoint {
+    every depth: Int {
+      (@least.at(point) >= depth) == promises.has_depth(point, @depths, @vessel, depth)
+    }
+  }
+
   claim @least.outside == impassable and @least.at(@start) > impassable
   claim search.bounds_routes(@deepest, @least, @start)
     and search.has_routes(@deepest, @least, @start)
@@ -81,11 +87,12 @@ pub fn Approach.of(depths: Grid, vessel: Footprint, start: Waypoint) -> Approach
   }
 
   bed = Bed(depths)
-  least = clearance.least_depths(bed, Stretches(bed), vessel)
+  water = Stretches(bed)
+  least = clearance.least_depths(bed, water, vessel)
   if least.at(start) == impassable { return none }
 
   deepest = search.deepest_from(least, start)
-  Approach { depths, bed, vessel, start, least, deepest }
+  Approach { depths, water, vessel, start, least, deepest }
 }
 
 pub fn Approach.fits_at(self, point: Waypoint) -> Bool {
@@ -105,23 +112,33 @@ spec fn Approach.is_right(self, answer: Answer, goal: Waypoint, old_before: Date
   promises.is_right(answer, @depths, @vessel, @start, goal, old_before)
 }
 
+spec fn Approach.can_reuse(self, distances: Field<Int>, trial: Trial?) -> Bool {
+  @water.confine(distances, search.unreached)
+    and shoal.is_trial_of(trial, @depths, @water, @vessel, @start)
+}
+
 fn Approach.answers(self, goals: [Waypoint], old_before: Date) -> List<Answer> {
   claim never panics except [search.route_is_too_long]
   claim result.size == goals.size
     and every i, answer in result { @is_right(answer, goals[i], old_before) }
 
   var answers = List.filled(goals.size, Answer.unreachable)
+
+  // Each depth's searches reuse the memory of the last, so the land is only filled in once.
+  var distances = lattice.blank(search.unreached), trial: Trial? = none
   for first, goal in goals {
     invariant answers.size == goals.size and every i, answer in answers {
       if i < first or answer is :found(_) { @is_right(answer, goals[i], old_before) }
     }
+
+    invariant @can_reuse(distances, trial)
 
     depth_cm = @deepest.at(goal)
     if depth_cm == impassable {
       answers[first] = @obstacle(goal)
     } else if answers[first] is not :found(_) {
       proof start_is_as_deep(self, goal)
-      @answer_all_at(depth_cm, goals, old_before, edit answers)
+      @answer_all_at(depth_cm, goals, old_before, edit answers, edit distances, edit trial)
     }
   }
 
@@ -144,11 +161,14 @@ fn Approach.answer_all_at(
   goals: [Waypoint],
   old_before: Date,
   edit answers: [Answer],
+  edit distances: Field<Int>,
+  edit trial: Trial?,
 ) {
   require answers.size == goals.size
-  proved require depth_cm <= @least.at(@start)
+  proved require depth_cm <= @least.at(@start), @can_reuse(distances, trial)
 
   claim never panics except [search.route_is_too_long]
+  claim @can_reuse(distances, trial)
   claim every i, goal in goals {
     if @deepest.at(goal) == depth_cm {
       @is_right(answers[i], goal, old_before)
@@ -158,10 +178,10 @@ fn Approach.answer_all_at(
   }
 
   alike = goals.filter(goal => @deepest.at(goal) == depth_cm)
-  distances = search.distances_from(@least, @start, depth_cm, alike)
-  var trial: Trial? = none
+  spare = @water.wiped(replace(edit distances, lattice.blank(search.unreached)))
+  distances = search.distances_from(@least, @start, depth_cm, alike, spare)
   for index, goal in goals {
-    invariant shoal.is_trial_of(trial, @depths, @vessel, @start, depth_cm)
+    invariant shoal.is_trial_of(trial, @depths, @water, @vessel, @start)
 
     if @deepest.at(goal) != depth_cm { continue }
     answers[index] = :found(@passage_to(goal, distances, old_before, edit trial))
@@ -179,11 +199,11 @@ fn Approach.passage_to(
   proved require search.keeps_to_depth(distances, @least, @deepest.at(goal))
   proved require search.can_be_traced(distances, @start)
   proved require search.none_is_shorter(distances.at(goal), @least, @start, goal, @deepest.at(goal))
-  proved require shoal.is_trial_of(trial, @depths, @vessel, @start, @deepest.at(goal))
+  proved require shoal.is_trial_of(trial, @depths, @water, @vessel, @start)
 
   claim never panics
   claim @is_right(:found(result), goal, old_before)
-  claim shoal.is_trial_of(trial, @depths, @vessel, @start, @deepest.at(goal))
+  claim shoal.is_trial_of(trial, @depths, @water, @vessel, @start)
 
   depth_cm = @deepest.at(goal)
 
@@ -194,7 +214,7 @@ fn Approach.passage_to(
   proof goal_is_reached(self, goal, distances.at(goal))
   proof shortest_under_the_vessel(self, goal, distances.at(goal), depth_cm)
   route = search.trace_route(distances, @start, goal)
-  crossing = Crossing { depths: @depths, bed: @bed, vessel: @vessel, route, depth_cm }
+  crossing = Crossing { depths: @depths, water: @water, vessel: @vessel, route, depth_cm }
   limiting_cell = crossing.limiting_cell(edit trial)
   old_surveys = old_surveys_under(@depths, @vessel, route, old_before)
   Passage { depth_cm, limiting_cell, route, old_surveys }

@@ -1,4 +1,5 @@
 import random
+import ./grid { Sounding }
 import ./model
 
 const old_before = Date { year: 2022, month: 1, day: 1 }
@@ -126,4 +127,23 @@ test "a berth gets the same answer alone as with others" (seed: u32) {
   vessel = Footprint(trip.width_cm, model.cell_cm)
   together = find_all(trip.depths, vessel, trip.entrance, berths, old_before)
   expect together == berths.map(berth => Trip { ..trip, berth }.answer())
+}
+
+// Each berth's searches run in the memory that the one before left, on both sides of the land.
+test "berths round a bay get the model's answers, alone or with others" (seed: u32) {
+  var rng = random.new(seed)
+  var depths = model.random_patches(edit rng)
+  date = Date { year: 2021, month: 1, day: 1 }
+  for column in i32(0)..60 {
+    depth_cm = i32(rng.below(60) + if rng.below(4) == 0 { 0 } else { 60 })
+    depths.offer(Cell { column, row: 4 }, Sounding { survey_id: 2021, date, depth_cm })
+  }
+
+  water = model.cells_around(depths).filter(cell => depths.at(cell) is not none)
+  berths = List.filled_by(8, _ => water[rng.below(water.size)])
+  trip = Trip { depths, width_cm: model.cell_cm, entrance: berths[0], berth: berths[0] }
+  together =
+    find_all(depths, Footprint(trip.width_cm, model.cell_cm), trip.entrance, berths, old_before)
+  expect together == berths.map(berth => Trip { ..trip, berth }.answer())
+  if together[7] is :found(found) { Trip { ..trip, berth: berths[7] }.expect_right(found) }
 }

@@ -39,15 +39,23 @@ fn Frontier.pop(edit self) -> Reached? {
   @level.pop() else @shallower.pop(is_deeper)
 }
 
-// Returns, for every waypoint, the depth of the deepest route to it from `start`.
-pub fn deepest_from(least: Field<i32>, start: Waypoint) -> Field<i32> {
+// Returns, for every waypoint, the depth of the deepest route to it from `start`. The result reuses
+// the memory of `spare`.
+pub fn deepest_from(
+  least: Field<i32>,
+  start: Waypoint,
+  take spare: Field<i32> = lattice.blank(impassable),
+) -> Field<i32> {
   require least.outside == impassable, least.at(start) > impassable
+  proved require spare.is_all(impassable)
 
   claim never panics
   claim terminates
   claim bounds_routes(result, least, start) and has_routes(result, least, start)
+  claim result.outside == impassable
 
-  var deepest = lattice.filled_like(least, impassable), frontier = Frontier {}
+  var deepest = spare, frontier = Frontier {}
+  deepest.shape_like(least)
   deepest.set(start, least.at(start))
   frontier.push(Reached { point: start, depth: least.at(start) }, least.at(start))
   proof start_is_joined(least, start)
@@ -253,21 +261,25 @@ fn Queues.pop_nearest(edit self) -> Visit? {
 }
 
 // Returns how far each waypoint is from `start`, by routes that are at least `depth` deep. It stops
-// once it has reached all the goals. This is Dijkstra's algorithm.
+// once it has reached all the goals. This is Dijkstra's algorithm. The result reuses the memory of
+// `spare`.
 pub fn distances_from(
   least: Field<i32>,
   start: Waypoint,
   depth: i32,
   take goals: List<Waypoint>,
+  take spare: Field<Int> = lattice.blank(unreached),
 ) -> Field<Int> {
   require least.outside < depth <= least.at(start)
+  proved require spare.is_all(unreached)
 
   claim never panics except [route_is_too_long]
   claim terminates
   claim keeps_to_depth(result, least, depth) and can_be_traced(result, start)
   claim every goal in goals { none_is_shorter(result.at(goal), least, start, goal, depth) }
 
-  var distances = lattice.filled_like(least, unreached), queues = Queues {}
+  var distances = spare, queues = Queues {}
+  distances.shape_like(least)
   distances.set(start, 0)
   queues.straight.push_back(Visit { point: start, distance: 0 })
 

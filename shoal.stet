@@ -19,14 +19,14 @@ import ./sweep { Sweep }
 // A deepest route, and the water that it crosses.
 pub data Crossing {
   depths: read Grid,
-  bed: read Bed,
+  water: read Stretches,
   vessel: Footprint,
   route: [Waypoint],
   depth_cm: Depth,
 }
 
 pub spec fn Crossing.is_deepest(self) -> Bool {
-  @bed.is_copy_of(@depths)
+  @water.cover(@depths)
     and @route.size > 0
     and is_route(@route, @route[0], @route[@route.size - 1])
     and promises.keeps_depth(@route, @depths, @vessel, @depth_cm)
@@ -81,8 +81,8 @@ const top_rank = i32.max_value()
 
 // Returns how many cells, from `first` on, can be left as they are if the rest are dredged.
 fn Crossing.count_spared(self, cells: [Cell], first: Size, edit latest: Trial?) -> i32 {
-  proved require @bed.is_copy_of(@depths), @dredging_deepens(cells, first), @route.size > 0
-  proved require @can_use(latest), every cell in cells { @bed.has(cell) }
+  proved require @water.cover(@depths), @dredging_deepens(cells, first), @route.size > 0
+  proved require @can_use(latest), every cell in cells { @depths.at(cell) is not none }
 
   claim never panics
   claim result >= 0 and @dredging_deepens(cells, first + result)
@@ -90,13 +90,15 @@ fn Crossing.count_spared(self, cells: [Cell], first: Size, edit latest: Trial?) 
   claim @can_use(latest)
 
   goal = @route[@route.size - 1]
-  if latest is some(held) and held.cells == cells and held.first == first {
+  if latest is some(held)
+      and held.depth_cm == @depth_cm
+      and held.cells == cells
+      and held.first == first {
     proof best_rank_is_spared(self, cells, first, held.least, held.best)
     return held.best.at(goal)
   }
 
-  latest = none  // This frees its memory for the next one.
-  trial = @try_dredging(cells, first)
+  trial = @try_dredging(cells, first, latest.take())
   proof best_rank_is_spared(self, cells, first, trial.least, trial.best)
   spared = trial.best.at(goal)
   latest = trial
@@ -106,56 +108,74 @@ fn Crossing.count_spared(self, cells: [Cell], first: Size, edit latest: Trial?) 
 // One search that tries every count of cells to spare. It runs on a bed where each of the cells has
 // its rank in place of a depth, so the deepest route there avoids the most cells at the front.
 pub type Trial {
+  depth_cm: Depth,
   cells: List<Cell>,
   // The index of the cell whose rank is 0.
   first: Size,
+  ranks: Bed,
   // The least rank under the vessel at each waypoint.
   least: Field<i32>,
   // The rank of the best route to each waypoint.
   best: Field<i32>,
 }
 
-// The trial, if there is one, is of this harbor, vessel, entrance and depth.
+// The trial, if there is one, is of this harbor, vessel and entrance.
 pub spec fn is_trial_of(
   latest: Trial?,
   depths: Grid,
+  water: Stretches,
   vessel: Footprint,
   start: Waypoint,
-  depth: Int,
 ) -> Bool {
   opaque
   trial = latest else return true
-  are_least_ranks(trial.least, trial.cells, trial.first, depths, vessel, depth)
+  are_least_ranks(trial.least, trial.cells, trial.first, depths, vessel, trial.depth_cm)
     and search.bounds_routes(trial.best, trial.least, start)
     and search.has_routes(trial.best, trial.least, start)
+    and water.fit(trial.ranks)
+    and water.confine(trial.least, impassable)
+    and water.confine(trial.best, impassable)
 }
 
 pub spec fn Crossing.can_use(self, latest: Trial?) -> Bool {
-  @route.size > 0 and is_trial_of(latest, @depths, @vessel, @route[0], @depth_cm)
+  @route.size > 0 and is_trial_of(latest, @depths, @water, @vessel, @route[0])
 }
 
-fn Crossing.try_dredging(self, cells: [Cell], first: Size) -> Trial {
-  proved require @bed.is_copy_of(@depths), @dredging_deepens(cells, first), @route.size > 0
-  proved require every cell in cells { @bed.has(cell) }
+// The new trial takes over the memory of the earlier one, in which the land is filled in already.
+fn Crossing.try_dredging(self, cells: [Cell], first: Size, take earlier: Trial?) -> Trial {
+  proved require @water.cover(@depths), @dredging_deepens(cells, first), @route.size > 0
+  proved require @can_use(earlier), every cell in cells { @depths.at(cell) is not none }
 
   claim never panics
-  claim result.cells == cells and result.first == first and @can_use(result)
+  claim result.depth_cm == @depth_cm and result.cells == cells and result.first == first
+  claim @can_use(result)
 
-  ranks = @ranked_bed(cells, first)
-  least = clearance.least_depths(ranks, Stretches(ranks), @vessel)
+  (spare_ranks, spare_least, spare_best) = match take earlier {
+    some(trial) => (trial.ranks, @water.wiped(trial.least), @water.wiped(trial.best))
+    none => (
+      Bed.of_land(@depths.columns, @depths.rows),
+      lattice.blank(impassable),
+      lattice.blank(impassable),
+    )
+  }
+
+  ranks = @ranked_bed(cells, first, spare_ranks)
+  least = clearance.least_depths(ranks, @water, @vessel, spare_least)
   proof ranks_under_the_vessel(self, cells, first, ranks, least)
-  best = search.deepest_from(least, @route[0])
-  Trial { cells, first, least, best }
+  best = search.deepest_from(least, @route[0], spare_best)
+  Trial { depth_cm: @depth_cm, cells, first, ranks, least, best }
 }
 
 // Deeper water has the top rank, and a cell that won't be dredged is impassable.
-fn Crossing.ranked_bed(self, cells: [Cell], first: Size) -> Bed {
-  proved require @bed.is_copy_of(@depths), every cell in cells { @bed.has(cell) }
+fn Crossing.ranked_bed(self, cells: [Cell], first: Size, take spare: Bed) -> Bed {
+  proved require @water.cover(@depths), @water.fit(spare)
+  proved require every cell in cells { @depths.at(cell) is not none }
 
   claim never panics
-  claim @are_ranks(result, cells, first)
+  claim @are_ranks(result, cells, first) and @water.fit(result)
 
-  var ranks = @bed.deeper_than(@depth_cm)
+  var ranks = spare
+  ranks.open_where_deeper(@depths, @water, @depth_cm)
   for index, cell in cells {
     if index >= first { ranks.deepen(cell, i32(min(index - first, top_rank))) }
   }

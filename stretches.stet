@@ -2,7 +2,8 @@
 
 import ./bed as beds { Bed }
 import ./footprint { Span }
-import ./grid { Positive, impassable }
+import ./grid { Grid, Positive, impassable }
+import ./lattice { Field, Waypoint }
 
 // Each row's spans of columns, from left to right. They may take in a few impassable cells too.
 pub type Stretches { pub readonly columns: Positive, pub readonly rows: List<List<Span>> }
@@ -22,6 +23,51 @@ pub spec fn Stretches.has(self, column: Int, row: Int) -> Bool {
 pub spec fn Stretches.fit(self, bed: Bed) -> Bool {
   @columns == bed.columns and @rows.size == bed.rows and every column: Int {
     every row: Int { bed.depth(column, row) == impassable or @has(column, row) }
+  }
+}
+
+// The same, for a chart.
+pub spec fn Stretches.cover(self, depths: Grid) -> Bool {
+  @columns == depths.columns and @rows.size == depths.rows and every column: Int {
+    every row: Int { depths.depth(column, row) == impassable or @has(column, row) }
+  }
+}
+
+// Outside the stretches, the field has just this value.
+pub spec fn Stretches.confine<T: Plain + Equal>(self, field: Field<T>, value: T) -> Bool {
+  field.outside == value
+    and every point: Waypoint { field.at(point) == value or @has(point.x / 2, point.y / 2) }
+}
+
+// Makes a used field blank again. Unlike making a new one, this takes no time for the land.
+pub fn Stretches.wiped<T: Plain + Equal>(self, take field: Field<T>) -> Field<T> {
+  proved require @confine(field, field.outside)
+
+  claim result.is_all(old field.outside)
+
+  prove every y, line in field.lines {
+    every i, held in line { held == field.outside or @has(i, y / 2) }
+  } by {
+    prove field.at(Waypoint { x: 2 * i + y % 2, y }) == held
+  }
+
+  for y, edit line in field.lines {
+    if @rows.get(y / 2) is some(spans) { fill_spans(edit line, spans, field.outside) }
+  }
+
+  field
+}
+
+// A line may end before the spans do.
+fn fill_spans<T: Plain + Equal>(edit line: [T], spans: [Span], value: T) {
+  proved require every span in spans { 0 <= span.start < span.end }
+
+  claim every i in 0..line.size {
+    line[i] == if is_in(spans, i) { value } else { (old line)[i] }
+  }
+
+  for span in spans {
+    if span.start < line.size { line[span.start..min(span.end, line.size)].fill(value) }
   }
 }
 
