@@ -108,7 +108,10 @@ fn spread(from: Reached, least: Field<i32>, edit deepest: Field<i32>, edit front
       }
     }
 
+    // Most neighbors are as deep already, and this saves reading their least depth.
     point = from.point.after(move)
+    if from.depth <= deepest.at(point) { continue }
+
     depth = min(from.depth, least.at(point))
     if depth <= deepest.at(point) { continue }
     deepest.set(point, depth)
