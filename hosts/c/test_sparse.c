@@ -135,20 +135,23 @@ static Cost cost_of_passages(const Harbor *harbor, const harbor_Chart *chart, in
 static void test_land_costs_further_berths_nothing(const char *name, Harbor harbor) {
   int length = count_water(&harbor) / (30 * unit * unit);
   Harbor straight = strip(length, 30, length);
-  harbor_Chart chart = chart_of(&straight);
-  Cost without_land = cost_of_passages(&straight, &chart, BERTHS);
-  harbor_drop_Chart(&chart);
+  harbor_Chart chart = chart_of(&harbor), straight_chart = chart_of(&straight);
 
-  chart = chart_of(&harbor);
-  Cost first = cost_of_passages(&harbor, &chart, 1), all = cost_of_passages(&harbor, &chart, BERTHS);
-  harbor_drop_Chart(&chart);
-  printf("%s: one berth %.2f s, all %.2f s, and without land %.2f s\n", name, first.seconds, all.seconds,
-         without_land.seconds);
-  fflush(stdout);
+  // A busy machine can spoil one set of times, but land would show in them all.
+  for (int tries = 1;; tries++) {
+    Cost without_land = cost_of_passages(&straight, &straight_chart, BERTHS);
+    Cost first = cost_of_passages(&harbor, &chart, 1), all = cost_of_passages(&harbor, &chart, BERTHS);
+    printf("%s: one berth %.2f s, all %.2f s, and without land %.2f s\n", name, first.seconds, all.seconds,
+           without_land.seconds);
+    fflush(stdout);
 
-  // The times have a wider margin, since they vary from run to run.
-  CHECK(all.seconds < 2 * first.seconds + 3 * without_land.seconds);
-  CHECK(all.megabytes < first.megabytes + 2 * without_land.megabytes);
+    CHECK(all.megabytes < first.megabytes + 2 * without_land.megabytes);
+    if (all.seconds < 2 * first.seconds + 3 * without_land.seconds) break;
+    CHECK(tries < 3);
+  }
+
+  harbor_drop_Chart(&chart);
+  harbor_drop_Chart(&straight_chart);
   free(harbor.is_water);
   free(straight.is_water);
 }
