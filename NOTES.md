@@ -27,6 +27,7 @@
 - A survey may have no readings, and a withdrawn survey's id may be used again. Its corrections are withdrawn with it.
 - A correction is refused for any reading that it would take out of range, even one that governs no cell.
 - If the entrance is blocked, every berth gets that answer, even one that is blocked too.
+- The planner takes any signed 64-bit survey id. Its other numbers have 32 bits.
 - The planner refuses a line that has a control character, apart from tabs and its ending, since the file may be damaged.
 - "Too much" is judged on the route that a plan would take, even if another route's volume would fit.
 - The planner gives a shoal's first cell, by row and then column, as its place.

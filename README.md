@@ -91,6 +91,14 @@ Two more calls are `harbor_Chart_withdraw(&chart, id)`, and `harbor_Chart_soundi
 
 On 2,000 by 2,000 cells of open water, with a vessel 100 cells wide, ten berths behind one shoal took under 3 s and 380 MB, and on 6,000 by 6,000, 31 s and 3.3 GB. Berths that cross different shoals share less work: ten with a depth each took 14 s on the smaller chart. An add checks the id of every survey, so adding 100,000 small ones took 8 s. A withdrawal rereads all the surveys that remain, at some 70 million readings a second.
 
+A request passes over unsurveyed cells at the start, and they take memory, but each further berth only works on the surveyed water. These passages were for the same vessel, in a channel 300 cells wide, to berths with a depth each. slow/sparse.sh runs the last two.
+
+| The chart | Its water | One berth | 20 berths | Memory |
+|-|-|-|-|-|
+| 3,000 by 300 | all of it | 0.2 s | 3.5 s | 70 MB |
+| 6,000 by 6,000 | the same strip | 0.5 s | 4 s | 1.1 GB |
+| 8,000 by 8,000 | along two sides | 4 s | 25 s | 4.9 GB |
+
 ## Correct a survey
 
 If a survey was reduced with the wrong tide, `harbor_Chart_correct` adds a number of centimeters to each of its readings. They become deeper, or shallower if the amount is negative, and may pass through zero. Cell depths, passages and dredging plans use the corrected readings from then on. This makes survey 1 of the example above 30 cm shallower:
@@ -240,7 +248,8 @@ The claims are on the exports in harbor.stet, and promises.stet and plan_promise
 
 ### Only tested
 - Which of several equally good routes is returned, for a passage or a plan, and that a berth gets the same one alone as with other berths.
-- The C interface, threads that share a chart, and the planner. test/hosts.sh runs the programs in hosts/c/, two of them on 2,000 by 2,000 cells.
+- The C interface, threads that share a chart, and the planner, including its refusal of future dates and of files that are cut short. test/hosts.sh runs the programs in hosts/c/, some of them on 2,000 by 2,000 cells.
+- That unsurveyed cells don't slow each further berth. hosts/c/test_sparse.c compares harbors that are mostly land with ones that have the same amount of water and no land.
 - That a request which runs out of memory keeps the chart, and gives back what it took. hosts/c/test_memory.c is compiled with the two functions above, and has each allocation fail in turn.
 
 In case a claim itself is wrong, answers are also compared with two slow models. tests/histories.tests adds, corrects and withdraws random surveys in harbors of up to 28 by 28 or 130 by 6 cells, with six sizes of cell, and checks every cell and every part of each answer. tests/random_plans.tests does the same for dredging plans. passage.tests sweeps a vessel between its waypoints, on grids of up to 9 by 9.
