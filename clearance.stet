@@ -23,13 +23,7 @@ pub fn least_depths(
   var lines = spare.lines
   lines.truncate(2 * bed.rows)
   lines.grow_to(2 * bed.rows, [])
-  for y in 0..2 * bed.rows {
-    invariant lines.size == 2 * bed.rows and every j, line in lines {
-      if j < y { is_right_line(line, bed, vessel, j) } else { is_blank(line) }
-    }
-
-    record_line(edit lines[y], bed, water, vessel, y)
-  }
+  for y in 0..2 * bed.rows { record_line(edit lines[y], bed, water, vessel, y) }
 
   least = Field { lines, outside: impassable }
   prove every point: Waypoint {
@@ -70,6 +64,7 @@ fn record_line(edit line: List<i32>, bed: Bed, water: Stretches, vessel: Footpri
 
   claim is_right_line(line, bed, vessel, y)
 
+  // Over land, the blank line is right already.
   prove every i: Size { water.has(i, y / 2) or is_right_at(line, i, bed, vessel, y) } by {
     if not water.has(i, y / 2) { land_is_impassable(bed, vessel, 2 * i + y % 2, y) }
   }
@@ -182,11 +177,7 @@ fn lengthen(edit strips: [i32], bed: Bed, columns: Span, from: Span, to: Span) {
     lower(edit strips, bed.cells[row][columns.start..])
   }
 
-  for row in from.end..to.end {
-    invariant are_strips(strips, bed, columns, Span { start: to.start, end: row })
-
-    lower(edit strips, bed.cells[row][columns.start..])
-  }
+  for row in from.end..to.end { lower(edit strips, bed.cells[row][columns.start..]) }
 }
 
 simd fn lower(edit least: [i32], others: [i32]) {

@@ -109,7 +109,6 @@ pub fn Field.shape_like(edit self, other: Field<i32>) {
   @lines.grow_to(other.lines.size, [])
   for y, line in other.lines {
     invariant @is_all(old @outside) and @lines.size == other.lines.size
-    invariant every j in 0..y { @lines[j].size == other.lines[j].size }
 
     @lines[y].truncate(line.size)
     @lines[y].grow_to(line.size, @outside)

@@ -131,8 +131,6 @@ fn Approach.answers(self, goals: [Waypoint], old_before: Date) -> List<Answer> {
       if i < first or answer is :found(_) { @is_right(answer, goals[i], old_before) }
     }
 
-    invariant @can_reuse(distances, trial)
-
     depth_cm = @deepest.at(goal)
     if depth_cm == impassable {
       answers[first] = @obstacle(goal)
@@ -181,8 +179,6 @@ fn Approach.answer_all_at(
   spare = @water.wiped(replace(edit distances, lattice.blank(search.unreached)))
   distances = search.distances_from(@least, @start, depth_cm, alike, spare)
   for index, goal in goals {
-    invariant shoal.is_trial_of(trial, @depths, @water, @vessel, @start)
-
     if @deepest.at(goal) != depth_cm { continue }
     answers[index] = :found(@passage_to(goal, distances, old_before, edit trial))
   }

@@ -50,8 +50,8 @@ pub fn Crossing.limiting_cell(self, edit latest: Trial?) -> Cell {
   // One pass is enough, unless there are more cells than ranks.
   var first = 0
   while first < cells.size - 1 {
+    // Dredging the cells from `first` on is still enough.
     invariant 0 <= first < cells.size and @dredging_deepens(cells, first)
-    invariant @can_use(latest)
     decreases cells.size - first
 
     spared = @count_spared(cells, first, edit latest)

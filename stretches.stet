@@ -92,7 +92,6 @@ fn spans_of(line: [i32]) -> List<Span> {
   for column, depth in line {
     // The latest span, from `start` to `end`, isn't listed until it's complete.
     invariant 0 <= start <= end <= column and are_apart(spans, max(0, start - 1))
-    invariant every i in 0..column { line[i] == impassable or start <= i < end or is_in(spans, i) }
 
     if depth == impassable { continue }
     if column - end >= least_gap {

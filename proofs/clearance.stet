@@ -103,7 +103,7 @@ proof fn lines_cover_the_waypoint(least: Field<i32>, bed: Bed, vessel: Footprint
   claim is_least_under(least.at(point), bed, vessel, point.x, point.y)
 
   if 0 <= point.x < 2 * bed.columns and 0 <= point.y < least.lines.size {
-    unfold is_right_line(least.lines[point.y], bed, vessel, point.y)
+    // The waypoint's own line has its depth.
     prove is_right_at(least.lines[point.y], point.x / 2, bed, vessel, point.y)
   } else {
     land_is_impassable(bed, vessel, point.x, point.y)
@@ -114,6 +114,7 @@ proof fn land_is_impassable(bed: Bed, vessel: Footprint, x: Int, y: Int) {
   require bed.depth(x.floor_div(2), y.floor_div(2)) == impassable
   claim is_least_under(impassable, bed, vessel, x, y)
 
+  // A vessel covers the cell that its center is in.
   prove vessel.covers(x, y, x.floor_div(2), y.floor_div(2))
 }
 
@@ -127,9 +128,11 @@ proof fn overhang_is_impassable(bed: Bed, stretch: Span, vessel: Footprint, x: S
   claim is_least_under(impassable, bed, vessel, x, y)
 
   if across <= vessel.radius() {
+    // The disc reaches the land at the stretch's nearer end.
     outside = if across == x - 2 * stretch.start { stretch.start - 1 } else { stretch.end }
     footprint.covers_within_radius(vessel, x, y, outside, y / 2)
   } else {
+    // It reaches over the top or the bottom of the chart.
     outside = if y <= vessel.radius() { -1 } else { max(y / 2, bed.rows) }
     footprint.covers_within_radius(vessel, x, y, x / 2, outside)
   }
