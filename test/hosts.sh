@@ -334,3 +334,33 @@ for n in 2147483648 -2147483649 9223372036854775808; do
     stops "$add_copy" "dist/copy.txt:1: bad number: $n"
   done
 done
+
+# Runs these commands and no others, and expects status 1 with this message.
+ends_with() {
+  status=0
+  printf '%b' "$1" | dist/planner > dist/plan.out 2> dist/plan.err || status=$?
+  test "$status" = 1
+  echo "$2" | diff - dist/plan.err
+}
+
+# The first command makes the chart, and no other does.
+ends_with "" "input:0: expected chart COLUMNS ROWS CELL_CM"
+ends_with "berth Quay 0 0\n" "input:1: expected chart COLUMNS ROWS CELL_CM"
+ends_with "chart 0 1 1000\n" "input:1: each size has to be at least 1"
+ends_with "chart 1 1 0\n" "input:1: each size has to be at least 1"
+ends_with "chart 3 1 1000\nchart 3 1 1000\n" "input:2: unknown command, or the wrong number of words"
+
+# A survey's date is checked before its file is opened.
+ends_with "chart 3 1 1000\nadd 1 2026-03-02 missing.txt\n" "input:2: missing.txt: No such file or directory"
+ends_with "chart 3 1 1000\nadd 1 9999-03-02 missing.txt\n" "input:2: that date is in the future"
+
+# With no berths nothing is printed, two berths may share a name, and a late mistake loses no output.
+plan="plan 0 0 1000 2025-01-01"
+ends_with "chart 3 1 1000\n$add_base\n$plan\ndredge 0 0 1000 2025-01-01 1500
+berth Quay 2 0\nberth Quay 0 0\n$plan\nwithdraw 2\n$plan\n" "input:8: there's no such survey"
+diff - dist/plan.out <<END
+Quay, width 1000 cm: 1400 cm, limited at (0, 0) by survey 1 of 2026-03-02
+  Xoo
+Quay, width 1000 cm: 1400 cm, limited at (0, 0) by survey 1 of 2026-03-02
+  X..
+END

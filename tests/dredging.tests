@@ -3,6 +3,7 @@
 import ../dredging { DredgingAnswer, DredgingPlan }
 import ../grid { Cell, Date }
 import ../harbor { Chart, Request }
+import ../lattice { Waypoint }
 import ../passage { OldSurvey, Passage }
 import ../survey { Reading, Survey }
 
@@ -201,4 +202,59 @@ test "a vessel far wider than the chart is turned away at once" {
   chart = chart_of(["900"], cell_cm: 1)
   trip = Trip { chart, entrance: at(0, 0), berth: at(0, 0), width_cm: 2_147_483_647 }
   expect trip.ask(1200) is :entrance_blocked
+}
+
+fn cells_along(route: [Waypoint]) -> List<(Int, Int)> {
+  route.map(point => (point.x / 2, point.y / 2))
+}
+
+test "of two equally good routes, a passage and a plan may take different ones" {
+  chart = chart_of(["1400 1400 1400", "1400    . 1400", "1400 1400 1400"])
+  across = Trip { chart, entrance: at(0, 1), berth: at(2, 1) }
+  expect across.passage().depth_cm == 1400 and across.passage().limiting_cell == at(0, 1)
+  expect cells_along(across.passage().route) == [(0, 1), (0, 2), (1, 2), (2, 2), (2, 1)]
+  expect summary(across.plan(1400)) == "0"
+  expect cells_along(across.plan(1400).route) == [(0, 1), (0, 0), (1, 0), (2, 0), (2, 1)]
+
+  down = Trip { chart, entrance: at(1, 0), berth: at(1, 2) }
+  expect cells_along(down.passage().route) == [(1, 0), (0, 0), (0, 1), (0, 2), (1, 2)]
+  expect down.plan(1400).route == down.passage().route
+}
+
+test "an old survey that turns the route away isn't listed, for a passage or a plan" {
+  var chart = chart_of(["1400   . 1400", "1400 900 1400"])
+  chart.add(written(2, Date { year: 1990, month: 6, day: 15 }, [". 200"]))
+  trip = Trip { chart, entrance: at(0, 0), berth: at(2, 0) }
+  expect trip.passage().depth_cm == 900 and trip.passage().limiting_cell == at(1, 1)
+  expect summary(trip.plan(1200)) == "300 | 300: (1,1) by 300"
+  expect trip.passage().old_surveys.is_empty() and trip.plan(1200).old_surveys.is_empty()
+}
+
+test "the limiting cell isn't always the one to dredge" {
+  chart = chart_of(["1400 1400 1000 1400", "1400 1000 1000 1400"])
+  var trip = Trip { chart, entrance: at(0, 1), berth: at(3, 1) }
+  expect trip.passage().depth_cm == 1000 and trip.passage().limiting_cell == at(1, 1)
+
+  november_2026 = Date { year: 2026, month: 11, day: 20 }
+  trip.chart.add(written(2, november_2026, ["", ". 1400"]))
+  expect trip.passage().depth_cm == 1000 and trip.passage().limiting_cell == at(2, 1)
+
+  expect trip.chart.withdraw(2)
+  trip.chart.add(written(2, november_2026, [". . 1400"]))
+  expect trip.passage().depth_cm == 1400
+}
+
+// From 16 cells of land on, the bay cuts its row into two stretches.
+test "berths on both sides of a bay each get their own depth and limit" {
+  land: i32 = each(15, 16, 17)
+  chart = chart_of(["1400 1100 {". ".repeat(land)} 1000 1200", "1300 ".repeat(land + 4)])
+  berths = [at(land + 2, 0), at(1, 0), at(land + 3, 0), at(land + 3, 1)]
+  request = Trip { chart, entrance: at(0, 0), berth: berths[0] }.request()
+  found = chart.passages(request, berths).filter_map(answer => {
+    if answer is :found(each_found) { each_found } else { none }
+  })
+
+  expect found.map(each_found => each_found.depth_cm) == [1000, 1100, 1200, 1300]
+  expect found.map(each_found => each_found.limiting_cell)
+    == [berths[0], berths[1], berths[2], at(0, 1)]
 }
