@@ -2,11 +2,12 @@
 
 part proofs/dredging
 
+import ./approach as approaches { Approach }
 import ./cheapest { Cost }
 import ./footprint
 import ./grid { Cell, Date, Positive }
 import ./lattice { Field, Path, Waypoint, center_of }
-import ./passage { Approach, OldSurvey }
+import ./passage { OldSurvey }
 import ./patches
 import ./plan_promises
 import ./promises { surveyed }

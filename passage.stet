@@ -2,15 +2,13 @@
 
 part proofs/passage
 
-import ./bed as beds { Bed }
-import ./clearance
+import ./approach as approaches { Approach }
 import ./footprint { Footprint }
 import ./grid { Cell, Date, Depth, Grid, impassable }
-import ./lattice { Field, Path, Waypoint, center_of, is_route }
+import ./lattice { Field, Path, Waypoint, center_of }
 import ./promises
 import ./search
 import ./shoal { Crossing, Trial }
-import ./stretches { Stretches }
 
 // A survey from before the request's `old_before`.
 pub data OldSurvey { date: Date, id: Int }
@@ -53,74 +51,22 @@ pub fn find_all(
 
   approach = Approach.of(depths, vessel, center_of(entrance))
     else return berths.map(_ => Answer.entrance_blocked)
-  approach.answers(berths.map(center_of), old_before)
+  answer_all(approach, berths.map(center_of), old_before)
 }
 
-// The work that all of a request's berths share.
-pub type Approach {
-  pub readonly depths: read Grid,
-  water: Stretches,
-  pub readonly vessel: Footprint,
-  pub readonly start: Waypoint,
-  // The least depth under the vessel at each waypoint.
-  least: Field<i32>,
-  // The depth of the deepest route from the start to each waypoint.
-  deepest: Field<i32>,
-}
-  claim @water.cover(@depths) and @water.confine(@least, impassable)
-  claim every point: Waypoint {
-    every depth: Int {
-      (@least.at(point) >= depth) == promises.has_depth(point, @depths, @vessel, depth)
-    }
-  }
-
-  claim @least.outside == impassable and @least.at(@start) > impassable
-  claim search.bounds_routes(@deepest, @least, @start)
-    and search.has_routes(@deepest, @least, @start)
-
-// Returns none if the vessel doesn't fit at the start.
-pub fn Approach.of(depths: Grid, vessel: Footprint, start: Waypoint) -> Approach? {
-  claim never panics
-  claim (result is not none) == promises.has_depth(start, depths, vessel, promises.surveyed)
-  claim if result is some(made) {
-    identical(made.depths, depths) and made.vessel == vessel and made.start == start
-  }
-
-  bed = Bed(depths)
-  water = Stretches(bed)
-  least = clearance.least_depths(bed, water, vessel)
-  if least.at(start) == impassable { return none }
-
-  deepest = search.deepest_from(least, start)
-  Approach { depths, water, vessel, start, least, deepest }
+spec fn is_right(approach: Approach, answer: Answer, goal: Waypoint, old_before: Date) -> Bool {
+  promises.is_right(answer, approach.depths, approach.vessel, approach.start, goal, old_before)
 }
 
-pub fn Approach.fits_at(self, point: Waypoint) -> Bool {
-  claim result == promises.has_depth(point, @depths, @vessel, promises.surveyed)
-
-  @least.at(point) > impassable
+spec fn can_reuse(approach: Approach, distances: Field<Int>, trial: Trial?) -> Bool {
+  approach.water.confine(distances, search.unreached)
+    and shoal.is_trial_of(trial, approach.depths, approach.water, approach.vessel, approach.start)
 }
 
-pub fn Approach.reaches(self, goal: Waypoint) -> Bool {
-  claim result == not promises.has_no_route(@depths, @vessel, @start, goal, promises.surveyed)
-
-  proof none_is_deeper(self, goal, @deepest.at(goal))
-  @deepest.at(goal) > impassable
-}
-
-spec fn Approach.is_right(self, answer: Answer, goal: Waypoint, old_before: Date) -> Bool {
-  promises.is_right(answer, @depths, @vessel, @start, goal, old_before)
-}
-
-spec fn Approach.can_reuse(self, distances: Field<Int>, trial: Trial?) -> Bool {
-  @water.confine(distances, search.unreached)
-    and shoal.is_trial_of(trial, @depths, @water, @vessel, @start)
-}
-
-fn Approach.answers(self, goals: [Waypoint], old_before: Date) -> List<Answer> {
+fn answer_all(approach: Approach, goals: [Waypoint], old_before: Date) -> List<Answer> {
   claim never panics except [search.route_is_too_long]
   claim result.size == goals.size
-    and every i, answer in result { @is_right(answer, goals[i], old_before) }
+    and every i, answer in result { is_right(approach, answer, goals[i], old_before) }
 
   var answers = List.filled(goals.size, Answer.unreachable)
 
@@ -128,33 +74,33 @@ fn Approach.answers(self, goals: [Waypoint], old_before: Date) -> List<Answer> {
   var distances = lattice.blank(search.unreached), trial: Trial? = none
   for first, goal in goals {
     invariant answers.size == goals.size and every i, answer in answers {
-      if i < first or answer is :found(_) { @is_right(answer, goals[i], old_before) }
+      if i < first or answer is :found(_) { is_right(approach, answer, goals[i], old_before) }
     }
 
-    depth_cm = @deepest.at(goal)
+    depth_cm = approach.deepest.at(goal)
     if depth_cm == impassable {
-      answers[first] = @obstacle(goal)
+      answers[first] = obstacle(approach, goal)
     } else if answers[first] is not :found(_) {
-      proof start_is_as_deep(self, goal)
-      @answer_all_at(depth_cm, goals, old_before, edit answers, edit distances, edit trial)
+      proof start_is_as_deep(approach, goal)
+      answer_all_at(approach, depth_cm, goals, old_before, edit answers, edit distances, edit trial)
     }
   }
 
   answers
 }
 
-fn Approach.obstacle(self, goal: Waypoint) -> Answer {
-  require @deepest.at(goal) == impassable
+fn obstacle(approach: Approach, goal: Waypoint) -> Answer {
+  require approach.deepest.at(goal) == impassable
 
-  claim every old_before: Date { @is_right(result, goal, old_before) }
+  claim every old_before: Date { is_right(approach, result, goal, old_before) }
 
-  proof none_is_deeper(self, goal, @deepest.at(goal))
-  if @fits_at(goal) { :unreachable } else { :berth_blocked }
+  proof approaches.none_is_deeper(approach, goal, approach.deepest.at(goal))
+  if approach.fits_at(goal) { :unreachable } else { :berth_blocked }
 }
 
 // Berths behind the same shoal have the same depth, so they share the search for a short route.
-fn Approach.answer_all_at(
-  self,
+fn answer_all_at(
+  approach: Approach,
   depth_cm: Depth,
   goals: [Waypoint],
   old_before: Date,
@@ -163,56 +109,72 @@ fn Approach.answer_all_at(
   edit trial: Trial?,
 ) {
   require answers.size == goals.size
-  proved require depth_cm <= @least.at(@start), @can_reuse(distances, trial)
+  proved require depth_cm <= approach.least.at(approach.start),
+    can_reuse(approach, distances, trial)
 
   claim never panics except [search.route_is_too_long]
-  claim @can_reuse(distances, trial)
+  claim can_reuse(approach, distances, trial)
   claim every i, goal in goals {
-    if @deepest.at(goal) == depth_cm {
-      @is_right(answers[i], goal, old_before)
+    if approach.deepest.at(goal) == depth_cm {
+      is_right(approach, answers[i], goal, old_before)
     } else {
       answers[i] == (old answers)[i]
     }
   }
 
-  alike = goals.filter(goal => @deepest.at(goal) == depth_cm)
-  spare = @water.wiped(replace(edit distances, lattice.blank(search.unreached)))
-  distances = search.distances_from(@least, @start, depth_cm, alike, spare)
+  alike = goals.filter(goal => approach.deepest.at(goal) == depth_cm)
+  spare = approach.water.wiped(replace(edit distances, lattice.blank(search.unreached)))
+  distances = search.distances_from(approach.least, approach.start, depth_cm, alike, spare)
   for index, goal in goals {
-    if @deepest.at(goal) != depth_cm { continue }
-    answers[index] = :found(@passage_to(goal, distances, old_before, edit trial))
+    if approach.deepest.at(goal) != depth_cm { continue }
+    answers[index] = :found(passage_to(approach, goal, distances, old_before, edit trial))
   }
 }
 
-fn Approach.passage_to(
-  self,
+fn passage_to(
+  approach: Approach,
   goal: Waypoint,
   distances: Field<Int>,
   old_before: Date,
   edit trial: Trial?,
 ) -> Passage {
-  require @deepest.at(goal) > impassable
-  proved require search.keeps_to_depth(distances, @least, @deepest.at(goal))
-  proved require search.can_be_traced(distances, @start)
-  proved require search.none_is_shorter(distances.at(goal), @least, @start, goal, @deepest.at(goal))
-  proved require shoal.is_trial_of(trial, @depths, @water, @vessel, @start)
+  require approach.deepest.at(goal) > impassable
+  proved require search.keeps_to_depth(distances, approach.least, approach.deepest.at(goal))
+  proved require search.can_be_traced(distances, approach.start)
+  proved require search.none_is_shorter(
+    distances.at(goal),
+    approach.least,
+    approach.start,
+    goal,
+    approach.deepest.at(goal),
+  )
+  proved require shoal.is_trial_of(
+    trial, approach.depths, approach.water, approach.vessel, approach.start,
+  )
 
   claim never panics
-  claim @is_right(:found(result), goal, old_before)
-  claim shoal.is_trial_of(trial, @depths, @water, @vessel, @start)
+  claim is_right(approach, :found(result), goal, old_before)
+  claim shoal.is_trial_of(trial, approach.depths, approach.water, approach.vessel, approach.start)
 
-  depth_cm = @deepest.at(goal)
+  depth_cm = approach.deepest.at(goal)
 
   // No route is deeper than the first search says.
-  proof none_is_deeper(self, goal, depth_cm)
+  proof approaches.none_is_deeper(approach, goal, depth_cm)
 
   // Some route has this depth, so there's one to trace.
-  proof goal_is_reached(self, goal, distances.at(goal))
-  proof shortest_under_the_vessel(self, goal, distances.at(goal), depth_cm)
-  route = search.trace_route(distances, @start, goal)
-  crossing = Crossing { depths: @depths, water: @water, vessel: @vessel, route, depth_cm }
+  proof goal_is_reached(approach, goal, distances.at(goal))
+  proof shortest_under_the_vessel(approach, goal, distances.at(goal), depth_cm)
+  route = search.trace_route(distances, approach.start, goal)
+  crossing = Crossing {
+    depths: approach.depths,
+    water: approach.water,
+    vessel: approach.vessel,
+    route,
+    depth_cm,
+  }
+
   limiting_cell = crossing.limiting_cell(edit trial)
-  old_surveys = old_surveys_under(@depths, @vessel, route, old_before)
+  old_surveys = old_surveys_under(approach.depths, approach.vessel, route, old_before)
   Passage { depth_cm, limiting_cell, route, old_surveys }
 }
 

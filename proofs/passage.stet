@@ -2,23 +2,6 @@
 
 part of passage
 
-spec fn Approach.has_no_route(self, goal: Waypoint, depth: Int) -> Bool {
-  promises.has_no_route(@depths, @vessel, @start, goal, depth)
-}
-
-proof fn none_is_deeper(approach: Approach, goal: Waypoint, depth: Int) {
-  require approach.deepest.at(goal) <= depth
-  claim approach.has_no_route(goal, depth + 1)
-
-  prove every path: Path {
-    if is_route(path.points, approach.start, goal) {
-      not promises.keeps_depth(path.points, approach.depths, approach.vessel, depth + 1)
-    }
-  } by {
-    search.no_route_is_deeper(approach.deepest, approach.least, path.points, approach.start, goal)
-  }
-}
-
 proof fn shortest_under_the_vessel(
   approach: Approach,
   goal: Waypoint,
