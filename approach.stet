@@ -20,7 +20,7 @@ pub type Approach {
   // The depth of the deepest route from the start to each waypoint.
   pub readonly deepest: Field<i32>,
 }
-  claim @water.cover(@depths) and @water.confine(@least, impassable)
+  claim @water.covers_chart(@depths) and @water.covers_field(@least, impassable)
   claim every point: Waypoint {
     every depth: Int {
       (@least.at(point) >= depth) == promises.has_depth(point, @depths, @vessel, depth)
@@ -40,7 +40,7 @@ pub fn Approach.of(depths: Grid, vessel: Footprint, start: Waypoint) -> Approach
   }
 
   bed = Bed(depths)
-  water = Stretches(bed)
+  water = bed.water()
   least = clearance.least_depths(bed, water, vessel)
   if least.at(start) == impassable { return none }
 

@@ -42,10 +42,23 @@ pub spec fn Bed.has(self, cell: Cell) -> Bool {
   0 <= cell.column < @columns and 0 <= cell.row < @rows
 }
 
+pub fn Bed.water(self) -> Stretches {
+  claim @is_land_outside(result)
+
+  Stretches(@columns, @cells)
+}
+
+// The stretches are for a bed of this size, and every cell outside them is impassable.
+pub spec fn Bed.is_land_outside(self, water: Stretches) -> Bool {
+  water.columns == @columns and water.rows.size == @rows and every column: Int {
+    every row: Int { @depth(column, row) == impassable or water.has(column, row) }
+  }
+}
+
 // Makes the bed as deep as can be where the chart is deeper than `depth`, and else impassable. Its
 // land is that already, so this only visits the water.
 pub fn Bed.open_where_deeper(edit self, depths: Grid, water: Stretches, depth: i32) {
-  proved require water.fit(self), water.cover(depths)
+  proved require @is_land_outside(water), water.covers_chart(depths)
 
   claim @columns == old @columns and @rows == old @rows
   claim every column: Int {

@@ -16,7 +16,7 @@ pub fn least_depths(
   vessel: Footprint,
   take spare: Field<i32> = lattice.blank(impassable),
 ) -> Field<i32> {
-  proved require water.fit(bed), spare.is_all(impassable)
+  proved require bed.is_land_outside(water), spare.is_all(impassable)
 
   claim result.outside == impassable and are_least_depths(result, bed, vessel)
 
@@ -60,7 +60,7 @@ pub spec fn is_under(depth: i32, bed: Bed, vessel: Footprint, x: Int, y: Int) ->
 
 // Item i of the line is for x = 2 * i + y % 2. It only grows as far as the vessel might fit.
 fn record_line(edit line: List<i32>, bed: Bed, water: Stretches, vessel: Footprint, y: Size) {
-  proved require water.fit(bed), y < 2 * bed.rows, is_blank(line)
+  proved require bed.is_land_outside(water), y < 2 * bed.rows, is_blank(line)
 
   claim is_right_line(line, bed, vessel, y)
 

@@ -5,7 +5,7 @@ import ./model
 
 fn expect_to_match_the_model(depths: Grid, width_cm: Int) {
   bed = Bed(depths)
-  least = least_depths(bed, Stretches(bed), Footprint(width_cm, model.cell_cm))
+  least = least_depths(bed, bed.water(), Footprint(width_cm, model.cell_cm))
   for y in 0..=2 * depths.rows {
     for x in y % 2..=2 * depths.columns by 2 {
       expected = model.shallowest(depths, model.cells_under(depths, width_cm, F64(x), F64(y)))

@@ -59,7 +59,7 @@ spec fn is_right(approach: Approach, answer: Answer, goal: Waypoint, old_before:
 }
 
 spec fn can_reuse(approach: Approach, distances: Field<Int>, trial: Trial?) -> Bool {
-  approach.water.confine(distances, search.unreached)
+  approach.water.covers_field(distances, search.unreached)
     and shoal.is_trial_of(trial, approach.depths, approach.water, approach.vessel, approach.start)
 }
 

@@ -26,7 +26,7 @@ pub data Crossing {
 }
 
 pub spec fn Crossing.is_deepest(self) -> Bool {
-  @water.cover(@depths)
+  @water.covers_chart(@depths)
     and @route.size > 0
     and is_route(@route, @route[0], @route[@route.size - 1])
     and promises.keeps_depth(@route, @depths, @vessel, @depth_cm)
@@ -81,7 +81,7 @@ const top_rank = i32.max_value()
 
 // Returns how many cells, from `first` on, can be left as they are if the rest are dredged.
 fn Crossing.count_spared(self, cells: [Cell], first: Size, edit latest: Trial?) -> i32 {
-  proved require @water.cover(@depths), @dredging_deepens(cells, first), @route.size > 0
+  proved require @water.covers_chart(@depths), @dredging_deepens(cells, first), @route.size > 0
   proved require @can_use(latest), every cell in cells { @depths.at(cell) is not none }
 
   claim never panics
@@ -132,9 +132,9 @@ pub spec fn is_trial_of(
   are_least_ranks(trial.least, trial.cells, trial.first, depths, vessel, trial.depth_cm)
     and search.bounds_routes(trial.best, trial.least, start)
     and search.has_routes(trial.best, trial.least, start)
-    and water.fit(trial.ranks)
-    and water.confine(trial.least, impassable)
-    and water.confine(trial.best, impassable)
+    and trial.ranks.is_land_outside(water)
+    and water.covers_field(trial.least, impassable)
+    and water.covers_field(trial.best, impassable)
 }
 
 pub spec fn Crossing.can_use(self, latest: Trial?) -> Bool {
@@ -143,7 +143,7 @@ pub spec fn Crossing.can_use(self, latest: Trial?) -> Bool {
 
 // The new trial takes over the memory of the earlier one, in which the land is filled in already.
 fn Crossing.try_dredging(self, cells: [Cell], first: Size, take earlier: Trial?) -> Trial {
-  proved require @water.cover(@depths), @dredging_deepens(cells, first), @route.size > 0
+  proved require @water.covers_chart(@depths), @dredging_deepens(cells, first), @route.size > 0
   proved require @can_use(earlier), every cell in cells { @depths.at(cell) is not none }
 
   claim never panics
@@ -168,11 +168,11 @@ fn Crossing.try_dredging(self, cells: [Cell], first: Size, take earlier: Trial?)
 
 // Deeper water has the top rank, and a cell that won't be dredged is impassable.
 fn Crossing.ranked_bed(self, cells: [Cell], first: Size, take spare: Bed) -> Bed {
-  proved require @water.cover(@depths), @water.fit(spare)
+  proved require @water.covers_chart(@depths), spare.is_land_outside(@water)
   proved require every cell in cells { @depths.at(cell) is not none }
 
   claim never panics
-  claim @are_ranks(result, cells, first) and @water.fit(result)
+  claim @are_ranks(result, cells, first) and result.is_land_outside(@water)
 
   var ranks = spare
   ranks.open_where_deeper(@depths, @water, @depth_cm)

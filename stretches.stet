@@ -1,6 +1,5 @@
 // Where a chart's surveyed water is, so that work on each cell can skip the land.
 
-import ./bed as beds { Bed }
 import ./footprint { Span }
 import ./grid { Grid, Positive, impassable }
 import ./lattice { Field, Waypoint }
@@ -9,39 +8,38 @@ import ./lattice { Field, Waypoint }
 pub type Stretches { pub readonly columns: Positive, pub readonly rows: List<List<Span>> }
   claim every spans in @rows { are_apart(spans, @columns) }
 
-pub fn Stretches.new(bed: Bed) -> Stretches {
-  claim result.fit(bed)
+// Finds the water among these depths, which are by row and then column.
+pub fn Stretches.new(columns: Positive, cells: [List<i32>]) -> Stretches {
+  proved require every line in cells { line.size == columns }
 
-  Stretches { columns: bed.columns, rows: bed.cells.map(line => spans_of(line)) }
+  claim result.columns == columns and result.rows.size == cells.size
+  claim every row, line in cells {
+    every column, depth in line { depth == impassable or result.has(column, row) }
+  }
+
+  Stretches { columns, rows: cells.map(line => spans_of(line)) }
 }
 
 pub spec fn Stretches.has(self, column: Int, row: Int) -> Bool {
   0 <= row < @rows.size and is_in(@rows[row], column)
 }
 
-// The bed is of the same size, and is impassable outside the stretches.
-pub spec fn Stretches.fit(self, bed: Bed) -> Bool {
-  @columns == bed.columns and @rows.size == bed.rows and every column: Int {
-    every row: Int { bed.depth(column, row) == impassable or @has(column, row) }
-  }
-}
-
-// The same, for a chart.
-pub spec fn Stretches.cover(self, depths: Grid) -> Bool {
+// The chart is of the same size, and is unsurveyed outside the stretches.
+pub spec fn Stretches.covers_chart(self, depths: Grid) -> Bool {
   @columns == depths.columns and @rows.size == depths.rows and every column: Int {
     every row: Int { depths.depth(column, row) == impassable or @has(column, row) }
   }
 }
 
 // Outside the stretches, the field has just this value.
-pub spec fn Stretches.confine<T: Plain + Equal>(self, field: Field<T>, value: T) -> Bool {
+pub spec fn Stretches.covers_field<T: Plain + Equal>(self, field: Field<T>, value: T) -> Bool {
   field.outside == value
     and every point: Waypoint { field.at(point) == value or @has(point.x / 2, point.y / 2) }
 }
 
 // Makes a used field blank again. Unlike making a new one, this takes no time for the land.
 pub fn Stretches.wiped<T: Plain + Equal>(self, take field: Field<T>) -> Field<T> {
-  proved require @confine(field, field.outside)
+  proved require @covers_field(field, field.outside)
 
   claim result.is_all(old field.outside)
 

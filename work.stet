@@ -7,7 +7,6 @@ import ./clearance
 import ./footprint { Footprint, Offset }
 import ./grid { Cell, Depth, Grid, impassable }
 import ./lattice { Field, Move, Path, Waypoint, route_length }
-import ./stretches { Stretches }
 
 // What a request for dredging plans asks for, apart from where the routes go.
 pub data Job { depths: read Grid, vessel: Footprint, depth_cm: Depth, protected: [Cell] }
@@ -97,7 +96,7 @@ pub fn Site.new(job: Job) -> Site {
 
   var bed = Bed(job.depths)
   bed.close_if_shallower(job.protected, job.depth_cm)
-  least = clearance.least_depths(bed, Stretches(bed), job.vessel)
+  least = clearance.least_depths(bed, bed.water(), job.vessel)
   corner_edges = Move.all.map(move => job.vessel.leading_edge(Waypoint { x: 0, y: 0 }, move))
   center_edges = Move.all.map(move => job.vessel.leading_edge(Waypoint { x: 1, y: 1 }, move))
   Site { job, bed, least, corner_edges, center_edges }
