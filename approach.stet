@@ -44,7 +44,7 @@ pub fn Approach.of(depths: Grid, vessel: Footprint, start: Waypoint) -> Approach
   least = clearance.least_depths(bed, water, vessel)
   if least.at(start) == impassable { return none }
 
-  deepest = search.deepest_from(least, start)
+  deepest = search.deepest_from(least, start, lattice.filled_like(least, impassable))
   Approach { depths, water, vessel, start, least, deepest }
 }
 

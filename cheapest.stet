@@ -48,8 +48,7 @@ pub fn costs_from(site: Site, start: Waypoint, take goals: List<Waypoint>) -> Fi
   claim can_be_traced(result, site.job, start)
   claim every goal in goals { none_is_cheaper(result.at(goal), site.job, start, goal) }
 
-  var costs = lattice.blank(unreached), queue = Heap<Visit>()
-  costs.shape_like(site.least)
+  var costs = lattice.filled_like(site.least, unreached), queue = Heap<Visit>()
   if not site.is_open(start) { return costs }
 
   costs.set(start, free)

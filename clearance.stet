@@ -8,19 +8,19 @@ import ./grid { impassable }
 import ./lattice { Field, Waypoint }
 import ./stretches { Stretches }
 
-// A waypoint is `impassable` if its footprint covers a cell that's unsurveyed or off the chart. The
-// result reuses the memory of `spare`.
+// Fills in a blank field of any shape. A waypoint is `impassable` if its footprint covers a cell
+// that's unsurveyed or off the chart.
 pub fn least_depths(
   bed: Bed,
   water: Stretches,
   vessel: Footprint,
-  take spare: Field<i32> = lattice.blank(impassable),
+  take blank: Field<i32> = Field { lines: [], outside: impassable },
 ) -> Field<i32> {
-  proved require bed.is_land_outside(water), spare.is_all(impassable)
+  proved require bed.is_land_outside(water), blank.is_all(impassable)
 
   claim result.outside == impassable and are_least_depths(result, bed, vessel)
 
-  var lines = spare.lines
+  var lines = blank.lines
   lines.truncate(2 * bed.rows)
   lines.grow_to(2 * bed.rows, [])
   for y in 0..2 * bed.rows { record_line(edit lines[y], bed, water, vessel, y) }

@@ -88,29 +88,13 @@ pub spec fn same_shape<A: Plain + Equal, B: Plain + Equal>(a: Field<A>, b: Field
   every point: Waypoint { a.has(point) == b.has(point) }
 }
 
-// Returns a field that has one value everywhere, and takes no memory yet.
-pub fn blank<T: Plain + Equal>(value: T) -> Field<T> {
-  claim result.is_all(value)
-
-  Field { lines: [], outside: value }
-}
-
 pub spec fn Field.is_all(self, value: T) -> Bool {
   @outside == value and every line in @lines { line.all(held => held == value) }
 }
 
-// Gives a blank field the shape of another. That's quick if it has that shape already.
-pub fn Field.shape_like(edit self, other: Field<i32>) {
-  proved require @is_all(@outside)
+// Returns a field of the same shape that has one value everywhere.
+pub fn filled_like<T: Plain + Equal>(other: Field<i32>, value: T) -> Field<T> {
+  claim result.is_all(value) and same_shape(result, other)
 
-  claim @is_all(old @outside) and same_shape(self, other)
-
-  @lines.truncate(other.lines.size)
-  @lines.grow_to(other.lines.size, [])
-  for y, line in other.lines {
-    invariant @is_all(old @outside) and @lines.size == other.lines.size
-
-    @lines[y].truncate(line.size)
-    @lines[y].grow_to(line.size, @outside)
-  }
+  Field { lines: other.lines.map(line => List.filled(line.size, value)), outside: value }
 }

@@ -8,7 +8,8 @@ import ./grid { Cell, Date, Depth, Grid, impassable }
 import ./lattice { Field, Path, Waypoint, center_of }
 import ./promises
 import ./search
-import ./shoal { Crossing, Trial }
+import ./shoal { Crossing }
+import ./workspace as workspaces { Workspace }
 
 // A survey from before the request's `old_before`.
 pub data OldSurvey { date: Date, id: Int }
@@ -58,20 +59,13 @@ spec fn is_right(approach: Approach, answer: Answer, goal: Waypoint, old_before:
   promises.is_right(answer, approach.depths, approach.vessel, approach.start, goal, old_before)
 }
 
-spec fn can_reuse(approach: Approach, distances: Field<Int>, trial: Trial?) -> Bool {
-  approach.water.covers_field(distances, search.unreached)
-    and shoal.is_trial_of(trial, approach.depths, approach.water, approach.vessel, approach.start)
-}
-
 fn answer_all(approach: Approach, goals: [Waypoint], old_before: Date) -> List<Answer> {
   claim never panics except [search.route_is_too_long]
   claim result.size == goals.size
     and every i, answer in result { is_right(approach, answer, goals[i], old_before) }
 
   var answers = List.filled(goals.size, Answer.unreachable)
-
-  // Each depth's searches reuse the memory of the last, so the land is only filled in once.
-  var distances = lattice.blank(search.unreached), trial: Trial? = none
+  var workspace = Workspace(approach)
   for first, goal in goals {
     invariant answers.size == goals.size and every i, answer in answers {
       if i < first or answer is :found(_) { is_right(approach, answer, goals[i], old_before) }
@@ -82,7 +76,7 @@ fn answer_all(approach: Approach, goals: [Waypoint], old_before: Date) -> List<A
       answers[first] = obstacle(approach, goal)
     } else if answers[first] is not :found(_) {
       proof start_is_as_deep(approach, goal)
-      answer_all_at(approach, depth_cm, goals, old_before, edit answers, edit distances, edit trial)
+      answer_all_at(edit workspace, depth_cm, goals, old_before, edit answers)
     }
   }
 
@@ -100,80 +94,54 @@ fn obstacle(approach: Approach, goal: Waypoint) -> Answer {
 
 // Berths behind the same shoal have the same depth, so they share the search for a short route.
 fn answer_all_at(
-  approach: Approach,
+  edit workspace: Workspace,
   depth_cm: Depth,
   goals: [Waypoint],
   old_before: Date,
   edit answers: [Answer],
-  edit distances: Field<Int>,
-  edit trial: Trial?,
 ) {
   require answers.size == goals.size
-  proved require depth_cm <= approach.least.at(approach.start),
-    can_reuse(approach, distances, trial)
+  proved require depth_cm <= workspace.approach.least.at(workspace.approach.start)
 
   claim never panics except [search.route_is_too_long]
-  claim can_reuse(approach, distances, trial)
+  claim identical(workspace.approach, old workspace.approach)
   claim every i, goal in goals {
-    if approach.deepest.at(goal) == depth_cm {
-      is_right(approach, answers[i], goal, old_before)
+    if workspace.approach.deepest.at(goal) == depth_cm {
+      is_right(workspace.approach, answers[i], goal, old_before)
     } else {
       answers[i] == (old answers)[i]
     }
   }
 
-  alike = goals.filter(goal => approach.deepest.at(goal) == depth_cm)
-  spare = approach.water.wiped(replace(edit distances, lattice.blank(search.unreached)))
-  distances = search.distances_from(approach.least, approach.start, depth_cm, alike, spare)
+  alike = goals.filter(goal => workspace.approach.deepest.at(goal) == depth_cm)
+  workspace.find_distances(depth_cm, alike)
   for index, goal in goals {
-    if approach.deepest.at(goal) != depth_cm { continue }
-    answers[index] = :found(passage_to(approach, goal, distances, old_before, edit trial))
+    if workspace.approach.deepest.at(goal) != depth_cm { continue }
+    answers[index] = :found(passage_to(edit workspace, goal, old_before))
   }
 }
 
-fn passage_to(
-  approach: Approach,
-  goal: Waypoint,
-  distances: Field<Int>,
-  old_before: Date,
-  edit trial: Trial?,
-) -> Passage {
-  require approach.deepest.at(goal) > impassable
-  proved require search.keeps_to_depth(distances, approach.least, approach.deepest.at(goal))
-  proved require search.can_be_traced(distances, approach.start)
-  proved require search.none_is_shorter(
-    distances.at(goal),
-    approach.least,
-    approach.start,
-    goal,
-    approach.deepest.at(goal),
-  )
-  proved require shoal.is_trial_of(
-    trial, approach.depths, approach.water, approach.vessel, approach.start,
-  )
+// The workspace has the distances for this goal's depth.
+fn passage_to(edit workspace: Workspace, goal: Waypoint, old_before: Date) -> Passage {
+  require workspace.approach.deepest.at(goal) > impassable
+  proved require has_distances_to(workspace, goal)
 
   claim never panics
-  claim is_right(approach, :found(result), goal, old_before)
-  claim shoal.is_trial_of(trial, approach.depths, approach.water, approach.vessel, approach.start)
+  claim is_right(workspace.approach, :found(result), goal, old_before)
+  claim workspace.keeps_distances_of(old workspace)
 
+  approach = workspace.approach
   depth_cm = approach.deepest.at(goal)
 
   // No route is deeper than the first search says.
   proof approaches.none_is_deeper(approach, goal, depth_cm)
 
   // Some route has this depth, so there's one to trace.
-  proof goal_is_reached(approach, goal, distances.at(goal))
-  proof shortest_under_the_vessel(approach, goal, distances.at(goal), depth_cm)
-  route = search.trace_route(distances, approach.start, goal)
-  crossing = Crossing {
-    depths: approach.depths,
-    water: approach.water,
-    vessel: approach.vessel,
-    route,
-    depth_cm,
-  }
-
-  limiting_cell = crossing.limiting_cell(edit trial)
+  proof goal_is_reached(approach, goal, workspace.distances.at(goal))
+  proof shortest_under_the_vessel(approach, goal, workspace.distances.at(goal), depth_cm)
+  route = search.trace_route(workspace.distances, approach.start, goal)
+  crossing = Crossing { depths: approach.depths, vessel: approach.vessel, route, depth_cm }
+  limiting_cell = crossing.limiting_cell(edit workspace)
   old_surveys = old_surveys_under(approach.depths, approach.vessel, route, old_before)
   Passage { depth_cm, limiting_cell, route, old_surveys }
 }

@@ -6,6 +6,7 @@
 
 part proofs/distances, proofs/search
 
+import hint
 import ./grid { impassable }
 import ./lattice {
   Field, Move, Path, Waypoint, are_neighbors, is_route, route_length, same_shape, step_length,
@@ -39,23 +40,17 @@ fn Frontier.pop(edit self) -> Reached? {
   @level.pop() else @shallower.pop(is_deeper)
 }
 
-// Returns, for every waypoint, the depth of the deepest route to it from `start`. The result reuses
-// the memory of `spare`.
-pub fn deepest_from(
-  least: Field<i32>,
-  start: Waypoint,
-  take spare: Field<i32> = lattice.blank(impassable),
-) -> Field<i32> {
+// Fills in a blank field with the depth of the deepest route from `start` to each waypoint.
+pub fn deepest_from(least: Field<i32>, start: Waypoint, take blank: Field<i32>) -> Field<i32> {
   require least.outside == impassable, least.at(start) > impassable
-  proved require spare.is_all(impassable)
+  proved require blank.is_all(impassable), same_shape(blank, least)
 
   claim never panics
   claim terminates
   claim bounds_routes(result, least, start) and has_routes(result, least, start)
   claim result.outside == impassable
 
-  var deepest = spare, frontier = Frontier {}
-  deepest.shape_like(least)
+  var deepest = blank, frontier = Frontier {}
   deepest.set(start, least.at(start))
   frontier.push(Reached { point: start, depth: least.at(start) }, least.at(start))
   proof start_is_joined(least, start)
@@ -263,26 +258,25 @@ fn Queues.pop_nearest(edit self) -> Visit? {
   }
 }
 
-// Returns how far each waypoint is from `start`, by routes that are at least `depth` deep. It stops
-// once it has reached all the goals. This is Dijkstra's algorithm. The result reuses the memory of
-// `spare`.
+// Fills in a blank field with how far each waypoint is from `start`, by routes that are at least
+// `depth` deep. It stops once it has reached all the goals. This is Dijkstra's algorithm.
 pub fn distances_from(
   least: Field<i32>,
   start: Waypoint,
   depth: i32,
   take goals: List<Waypoint>,
-  take spare: Field<Int> = lattice.blank(unreached),
+  take blank: Field<Int>,
 ) -> Field<Int> {
   require least.outside < depth <= least.at(start)
-  proved require spare.is_all(unreached)
+  proved require blank.is_all(unreached), same_shape(blank, least)
 
   claim never panics except [route_is_too_long]
   claim terminates
   claim keeps_to_depth(result, least, depth) and can_be_traced(result, start)
   claim every goal in goals { none_is_shorter(result.at(goal), least, start, goal, depth) }
 
-  var distances = spare, queues = Queues {}
-  distances.shape_like(least)
+  hint.no_inline()  // Inside its caller, the loop takes more instructions.
+  var distances = blank, queues = Queues {}
   distances.set(start, 0)
   queues.straight.push_back(Visit { point: start, distance: 0 })
 

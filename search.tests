@@ -24,7 +24,7 @@ fn shortest_route(
   depth: i32,
 ) -> List<Waypoint>? {
   if least.at(start) < depth { return none }
-  distances = distances_from(least, start, depth, [goal])
+  distances = distances_from(least, start, depth, [goal], lattice.filled_like(least, unreached))
   if distances.at(goal) == unreached { none } else { trace_route(distances, start, goal) }
 }
 
@@ -63,7 +63,7 @@ test "both searches agree with a plain one, at every depth" (seed: u32) {
     if point == start or rng.below(4) > 0 { least.set(point, i32(rng.below(4))) }
   }
 
-  deepest = deepest_from(least, start).at(goal)
+  deepest = deepest_from(least, start, lattice.filled_like(least, impassable)).at(goal)
   for depth in [i32(0), 1, 2, 3] {
     found = shortest_route(least, start, goal, depth)
     expected = plain_length(least, start, goal, depth)

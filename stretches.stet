@@ -37,38 +37,6 @@ pub spec fn Stretches.covers_field<T: Plain + Equal>(self, field: Field<T>, valu
     and every point: Waypoint { field.at(point) == value or @has(point.x / 2, point.y / 2) }
 }
 
-// Makes a used field blank again. Unlike making a new one, this takes no time for the land.
-pub fn Stretches.wiped<T: Plain + Equal>(self, take field: Field<T>) -> Field<T> {
-  proved require @covers_field(field, field.outside)
-
-  claim result.is_all(old field.outside)
-
-  prove every y, line in field.lines {
-    every i, held in line { held == field.outside or @has(i, y / 2) }
-  } by {
-    prove field.at(Waypoint { x: 2 * i + y % 2, y }) == held
-  }
-
-  for y, edit line in field.lines {
-    if @rows.get(y / 2) is some(spans) { fill_spans(edit line, spans, field.outside) }
-  }
-
-  field
-}
-
-// A line may end before the spans do.
-fn fill_spans<T: Plain + Equal>(edit line: [T], spans: [Span], value: T) {
-  proved require every span in spans { 0 <= span.start < span.end }
-
-  claim every i in 0..line.size {
-    line[i] == if is_in(spans, i) { value } else { (old line)[i] }
-  }
-
-  for span in spans {
-    if span.start < line.size { line[span.start..min(span.end, line.size)].fill(value) }
-  }
-}
-
 pub spec fn is_in(spans: [Span], column: Int) -> Bool {
   any span in spans { span.start <= column < span.end }
 }

@@ -2,6 +2,20 @@
 
 part of passage
 
+spec fn has_distances_to(workspace: Workspace, goal: Waypoint) -> Bool {
+  approach = workspace.approach
+  depth = approach.deepest.at(goal)
+  search.keeps_to_depth(workspace.distances, approach.least, depth)
+    and search.can_be_traced(workspace.distances, approach.start)
+    and search.none_is_shorter(
+      workspace.distances.at(goal),
+      approach.least,
+      approach.start,
+      goal,
+      depth,
+    )
+}
+
 proof fn shortest_under_the_vessel(
   approach: Approach,
   goal: Waypoint,
