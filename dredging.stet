@@ -7,10 +7,10 @@ import ./cheapest { Cost }
 import ./footprint
 import ./grid { Cell, Date, Positive }
 import ./lattice { Field, Path, Waypoint, center_of }
-import ./passage { OldSurvey }
 import ./patches
 import ./plan_promises
 import ./promises { surveyed }
+import ./survey as surveys { OldSurvey }
 import ./sweep { Sweep }
 import ./work { Job, Site }
 
@@ -133,7 +133,7 @@ fn plan_along(
   proof cells_make_the_total(cells, route, job)
   volume_m3 = try volume_of(cuts_of(cells, job), cell_cm)
   shoals = shoals_of(cells, job, cell_cm)
-  old_surveys = passage.old_surveys_under(job.depths, job.vessel, route, old_before)
+  old_surveys = Sweep { depths: job.depths, vessel: job.vessel, route }.old_surveys(old_before)
   DredgingPlan { volume_m3, shoals, route, old_surveys }
 }
 
@@ -143,7 +143,7 @@ fn cells_to_cut(route: [Waypoint], job: Job) -> List<Cell> {
   claim never panics
   claim plan_promises.are_cells_to_cut(result, route, job)
 
-  Sweep { depths: job.depths, vessel: job.vessel, route, depth_cm: job.depth_cm }.shallow_cells()
+  Sweep { depths: job.depths, vessel: job.vessel, route }.shallow_cells(job.depth_cm)
 }
 
 fn cuts_of(cells: [Cell], job: Job) -> List<Cut> {

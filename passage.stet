@@ -9,11 +9,9 @@ import ./lattice { Field, Path, Waypoint, center_of }
 import ./promises
 import ./search
 import ./shoal { Crossing }
+import ./survey as surveys { OldSurvey }
+import ./sweep { Sweep }
 import ./workspace as workspaces { Workspace }
-
-// A survey from before the request's `old_before`.
-pub data OldSurvey { date: Date, id: Int }
-pub OldSurvey is Ordered
 
 pub data Passage {
   // The least depth anywhere in the clearance width. No route to the berth is deeper.
@@ -142,71 +140,7 @@ fn passage_to(edit workspace: Workspace, goal: Waypoint, old_before: Date) -> Pa
   route = search.trace_route(workspace.distances, approach.start, goal)
   crossing = Crossing { depths: approach.depths, vessel: approach.vessel, route, depth_cm }
   limiting_cell = crossing.limiting_cell(edit workspace)
-  old_surveys = old_surveys_under(approach.depths, approach.vessel, route, old_before)
+  old_surveys =
+    Sweep { depths: approach.depths, vessel: approach.vessel, route }.old_surveys(old_before)
   Passage { depth_cm, limiting_cell, route, old_surveys }
-}
-
-pub fn old_surveys_under(
-  depths: Grid,
-  vessel: Footprint,
-  route: [Waypoint],
-  old_before: Date,
-) -> List<OldSurvey> {
-  proved require promises.keeps_depth(route, depths, vessel, impassable + 1)
-
-  claim never panics
-  claim every survey: OldSurvey {
-    result.has(survey)
-      == (survey.date < old_before and promises.relies_on(route, depths, vessel, survey))
-  }
-
-  claim promises.are_in_order(result)
-
-  var found = Set<OldSurvey>()
-  for index, point in route {
-    invariant every survey: OldSurvey {
-      if found.has(survey) {
-        survey.date < old_before and promises.relies_on(route, depths, vessel, survey)
-      }
-    }
-
-    invariant every i in 0..index {
-      every cell: Cell {
-        if vessel.covers(route[i].x, route[i].y, cell.column, cell.row) {
-          is_noted(cell, depths, old_before, found)
-        }
-      }
-    }
-
-    proof surveyed_water_has_room(depths, vessel, point)
-    proof if index > 0 { surveyed_water_has_room(depths, vessel, route[index - 1]) }
-    note_old_surveys(vessel.new_cells(point, route.get(index - 1)), depths, old_before, edit found)
-  }
-
-  found.keys().sorted()
-}
-
-fn note_old_surveys(cells: [Cell], depths: Grid, old_before: Date, edit found: Set<OldSurvey>) {
-  proved require every cell in cells { depths.at(cell) is not none }
-
-  claim never panics
-  claim every cell in cells { is_noted(cell, depths, old_before, found) }
-  claim every survey: OldSurvey {
-    found.has(survey)
-      == ((old found).has(survey)
-        or (survey.date < old_before
-          and any cell in cells { promises.governs(survey, depths, cell) }))
-  }
-
-  for cell in cells {
-    shown = depths.at(cell) else panic("a route stays in surveyed water")
-    if shown.date < old_before {
-      found.add(OldSurvey { date: shown.date, id: shown.survey_id })
-    }
-  }
-}
-
-spec fn is_noted(cell: Cell, depths: Grid, old_before: Date, found: Set<OldSurvey>) -> Bool {
-  shown = depths.at(cell) else return true
-  shown.date >= old_before or found.has(OldSurvey { date: shown.date, id: shown.survey_id })
 }

@@ -4,9 +4,9 @@
 import ./dredging { Cut, DredgingAnswer, DredgingPlan, Shoal }
 import ./grid { Cell, Date }
 import ./lattice { Path, Waypoint }
-import ./passage { OldSurvey }
 import ./patches
 import ./promises { surveyed }
+import ./survey as surveys { OldSurvey }
 import ./work { Job }
 
 pub spec fn is_right(

@@ -3,8 +3,8 @@
 import ./footprint { Footprint }
 import ./grid { Cell, Date, Grid, Sounding, impassable }
 import ./lattice { Path, Waypoint, is_route, route_length }
-import ./passage { Answer, OldSurvey }
-import ./survey as surveys { Survey }
+import ./passage { Answer }
+import ./survey as surveys { OldSurvey, Survey }
 
 // A cell shows the shallowest reading from the newest surveys that measured it, or none if no
 // survey did. Of two surveys that tie, it names the one with the lower id.

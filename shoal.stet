@@ -60,12 +60,7 @@ fn Crossing.shallowest_cells(self) -> List<Cell> {
   claim never panics
   claim promises.are_shallowest(result, @route, @depths, @vessel, @depth_cm)
 
-  Sweep {
-    depths: @depths,
-    vessel: @vessel,
-    route: @route,
-    depth_cm: Int(@depth_cm) + 1,
-  }.shallow_cells()
+  Sweep { depths: @depths, vessel: @vessel, route: @route }.shallow_cells(Int(@depth_cm) + 1)
 }
 
 // Returns how many of the trial's cells, from its first on, can be left as they are if the rest are

@@ -8,6 +8,10 @@ pub data Reading { cell: Cell, depth_cm: i32 }
 // The caller chooses the id. The readings may be in any order, with any number for one cell.
 pub data Survey { id: Int, date: Date, readings: List<Reading> }
 
+// A survey from before the request's `old_before`.
+pub data OldSurvey { date: Date, id: Int }
+pub OldSurvey is Ordered
+
 pub fn Survey.sounding(self, reading: Reading) -> Sounding {
   Sounding { survey_id: @id, date: @date, depth_cm: reading.depth_cm }
 }

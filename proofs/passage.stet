@@ -48,10 +48,3 @@ proof fn goal_is_reached(approach: Approach, goal: Waypoint, distance: Int) {
 
   claim distance != search.unreached
 }
-
-pub proof fn surveyed_water_has_room(depths: Grid, vessel: Footprint, point: Waypoint) {
-  require promises.has_depth(point, depths, vessel, impassable + 1)
-  claim vessel.has_room_at(point)
-
-  prove vessel.covers(point.x, point.y, point.x.floor_div(2), point.y.floor_div(2))
-}

@@ -2,8 +2,7 @@
 
 import ../grid { Date, Sounding }
 import ../harbor { Chart }
-import ../passage { OldSurvey }
-import ../survey { Reading, Survey }
+import ../survey { OldSurvey, Reading, Survey }
 import ./dredging { Trip, around_an_island, at, chart_of, march_2026, two_bars, written }
 
 const may_2019 = Date { year: 2019, month: 5, day: 14 }

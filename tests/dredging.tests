@@ -4,8 +4,8 @@ import ../dredging { DredgingAnswer, DredgingPlan }
 import ../grid { Cell, Date }
 import ../harbor { Chart, Request }
 import ../lattice { Waypoint }
-import ../passage { OldSurvey, Passage }
-import ../survey { Reading, Survey }
+import ../passage { Passage }
+import ../survey { OldSurvey, Reading, Survey }
 
 pub fn at(column: i32, row: i32) -> Cell { Cell { column, row } }
 

@@ -4,8 +4,8 @@
 import random
 import ../grid { Cell, Date }
 import ../harbor { Chart, Request }
-import ../passage { Answer, OldSurvey, Passage }
-import ../survey { Reading, Survey }
+import ../passage { Answer, Passage }
+import ../survey { OldSurvey, Reading, Survey }
 import ./plain { Point, Waters, center }
 
 data Harbor { columns: Int, rows: Int, cell_cm: Int }
