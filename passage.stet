@@ -62,20 +62,30 @@ fn answer_all(approach: Approach, goals: [Waypoint], old_before: Date) -> List<A
   claim result.size == goals.size
     and every i, answer in result { is_right(approach, answer, goals[i], old_before) }
 
-  var answers = List.filled(goals.size, Answer.unreachable)
-  var workspace = Workspace(approach)
-  for first, goal in goals {
-    invariant answers.size == goals.size and every i, answer in answers {
-      if i < first or answer is :found(_) { is_right(approach, answer, goals[i], old_before) }
+  // A berth's passage waits here if it was found along with an earlier berth's.
+  not_yet: Passage? = none
+  var found = List.filled(goals.size, not_yet)
+  var answers = List<Answer>(), workspace = Workspace(approach)
+  for index, goal in goals {
+    invariant answers.size == index
+      and every i, answer in answers { is_right(approach, answer, goals[i], old_before) }
+
+    invariant found.size == goals.size and every i, waiting in found {
+      if waiting is some(held) { is_right(approach, :found(held), goals[i], old_before) }
     }
 
     depth_cm = approach.deepest.at(goal)
     if depth_cm == impassable {
-      answers[first] = obstacle(approach, goal)
-    } else if answers[first] is not :found(_) {
-      proof start_is_as_deep(approach, goal)
-      answer_all_at(edit workspace, depth_cm, goals, old_before, edit answers)
+      answers.push(obstacle(approach, goal))
+      continue
     }
+
+    if found[index] is none {
+      proof start_is_as_deep(approach, goal)
+      find_all_at(edit workspace, depth_cm, goals, old_before, edit found)
+    }
+
+    answers.push(:found(found[index].take() else panic("the goal has this depth")))
   }
 
   answers
@@ -91,23 +101,23 @@ fn obstacle(approach: Approach, goal: Waypoint) -> Answer {
 }
 
 // Berths behind the same shoal have the same depth, so they share the search for a short route.
-fn answer_all_at(
+fn find_all_at(
   edit workspace: Workspace,
   depth_cm: Depth,
   goals: [Waypoint],
   old_before: Date,
-  edit answers: [Answer],
+  edit found: [Passage?],
 ) {
-  require answers.size == goals.size
+  require found.size == goals.size
   proved require depth_cm <= workspace.approach.least.at(workspace.approach.start)
 
   claim never panics except [search.route_is_too_long]
   claim identical(workspace.approach, old workspace.approach)
   claim every i, goal in goals {
     if workspace.approach.deepest.at(goal) == depth_cm {
-      is_right(workspace.approach, answers[i], goal, old_before)
+      found[i] is some(held) and is_right(workspace.approach, :found(held), goal, old_before)
     } else {
-      answers[i] == (old answers)[i]
+      found[i] == (old found)[i]
     }
   }
 
@@ -115,7 +125,7 @@ fn answer_all_at(
   workspace.find_distances(depth_cm, alike)
   for index, goal in goals {
     if workspace.approach.deepest.at(goal) != depth_cm { continue }
-    answers[index] = :found(passage_to(edit workspace, goal, old_before))
+    found[index] = passage_to(edit workspace, goal, old_before)
   }
 }
 
