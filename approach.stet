@@ -3,11 +3,11 @@
 
 import ./bed as beds { Bed }
 import ./clearance
+import ./deepest
 import ./footprint { Footprint }
 import ./grid { Grid, impassable }
 import ./lattice { Field, Path, Waypoint, is_route }
 import ./promises
-import ./search
 import ./stretches { Stretches }
 
 pub type Approach {
@@ -28,8 +28,8 @@ pub type Approach {
   }
 
   claim @least.outside == impassable and @least.at(@start) > impassable
-  claim search.bounds_routes(@deepest, @least, @start)
-    and search.has_routes(@deepest, @least, @start)
+  claim deepest.bounds_routes(@deepest, @least, @start)
+    and deepest.has_routes(@deepest, @least, @start)
 
 // Returns none if the vessel doesn't fit at the start.
 pub fn Approach.of(depths: Grid, vessel: Footprint, start: Waypoint) -> Approach? {
@@ -44,8 +44,8 @@ pub fn Approach.of(depths: Grid, vessel: Footprint, start: Waypoint) -> Approach
   least = clearance.least_depths(bed, water, vessel)
   if least.at(start) == impassable { return none }
 
-  deepest = search.deepest_from(least, start, lattice.filled_like(least, impassable))
-  Approach { depths, water, vessel, start, least, deepest }
+  reached = deepest.deepest_from(least, start, lattice.filled_like(least, impassable))
+  Approach { depths, water, vessel, start, least, deepest: reached }
 }
 
 pub fn Approach.fits_at(self, point: Waypoint) -> Bool {
@@ -70,6 +70,6 @@ pub proof fn none_is_deeper(approach: Approach, goal: Waypoint, depth: Int) {
       not promises.keeps_depth(path.points, approach.depths, approach.vessel, depth + 1)
     }
   } by {
-    search.no_route_is_deeper(approach.deepest, approach.least, path.points, approach.start, goal)
+    deepest.no_route_is_deeper(approach.deepest, approach.least, path.points, approach.start, goal)
   }
 }

@@ -146,6 +146,10 @@ fn cheaper_cost(from: Visit, move: Move, site: Site, best: Cost) -> Cost? {
 
 // Returns a cheapest route to `goal`, by following the result of `costs_from` back to the start.
 // Like a passage, it holds its course for as long as it can.
+//
+// It starts by stepping left, and when it has to turn, undoes the first of `Move.all` that arrives
+// there. So it tries left before right, and up before down. `shortest.trace_route` looks alike, but
+// tries the opposite steps. Merging the two would change routes that callers get.
 pub fn trace_route(
   site: Site,
   costs: Field<Cost>,

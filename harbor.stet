@@ -12,7 +12,7 @@ import ./passage { Answer }
 import ./patches
 import ./plan_promises
 import ./promises
-import ./search
+import ./shortest
 import ./survey as surveys { Survey }
 import ./work { Job }
 
@@ -208,7 +208,7 @@ export fn Chart.sounding(self, cell: Cell) -> Sounding? {
 // Returns an answer for each berth, in order. One call for all of them is faster than one for each.
 export fn Chart.passages(self, request: Request, berths: [Cell]) -> List<Answer>
     fails RequestError {
-  claim never panics except [search.route_is_too_long]
+  claim never panics except [shortest.route_is_too_long]
   claim terminates
   claim succeeds
     == (request.width_cm > 0

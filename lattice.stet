@@ -17,7 +17,7 @@ pub fn center_of(cell: Cell) -> Waypoint {
 
 // A move goes one cell along an axis, or half a cell's diagonal. These are so short that a vessel
 // passes over no cell that it doesn't cover at one end or the other. The lengths are in 99ths of a
-// cell.
+// cell. Where routes tie, the order of these rows decides which one callers get.
 pub table Move | across: Int | along: Int | length: Int {
   right        | 2           | 0          | 99
   left         | -2          | 0          | 99
@@ -97,4 +97,15 @@ pub fn filled_like<T: Plain + Equal>(other: Field<i32>, value: T) -> Field<T> {
   claim result.is_all(value) and same_shape(result, other)
 
   Field { lines: other.lines.map(line => List.filled(line.size, value)), outside: value }
+}
+
+// The route is at least this deep, given the least depth at each waypoint.
+pub spec fn joins(
+  route: [Waypoint],
+  least: Field<i32>,
+  start: Waypoint,
+  goal: Waypoint,
+  depth: Int,
+) -> Bool {
+  is_route(route, start, goal) and every point in route { least.at(point) >= depth }
 }

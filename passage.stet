@@ -7,8 +7,8 @@ import ./footprint { Footprint }
 import ./grid { Cell, Date, Depth, Grid, impassable }
 import ./lattice { Field, Path, Waypoint, center_of }
 import ./promises
-import ./search
 import ./shoal { Crossing }
+import ./shortest
 import ./survey as surveys { OldSurvey }
 import ./sweep { Sweep }
 import ./workspace as workspaces { Workspace }
@@ -43,7 +43,7 @@ pub fn find_all(
   berths: [Cell],
   old_before: Date,
 ) -> List<Answer> {
-  claim never panics except [search.route_is_too_long]
+  claim never panics except [shortest.route_is_too_long]
   claim result.size == berths.size and every i, answer in result {
     promises.is_right(answer, depths, vessel, center_of(entrance), center_of(berths[i]), old_before)
   }
@@ -58,7 +58,7 @@ spec fn is_right(approach: Approach, answer: Answer, goal: Waypoint, old_before:
 }
 
 fn answer_all(approach: Approach, goals: [Waypoint], old_before: Date) -> List<Answer> {
-  claim never panics except [search.route_is_too_long]
+  claim never panics except [shortest.route_is_too_long]
   claim result.size == goals.size
     and every i, answer in result { is_right(approach, answer, goals[i], old_before) }
 
@@ -111,7 +111,7 @@ fn find_all_at(
   require found.size == goals.size
   proved require depth_cm <= workspace.approach.least.at(workspace.approach.start)
 
-  claim never panics except [search.route_is_too_long]
+  claim never panics except [shortest.route_is_too_long]
   claim identical(workspace.approach, old workspace.approach)
   claim every i, goal in goals {
     if workspace.approach.deepest.at(goal) == depth_cm {
@@ -147,7 +147,7 @@ fn passage_to(edit workspace: Workspace, goal: Waypoint, old_before: Date) -> Pa
   // Some route has this depth, so there's one to trace.
   proof goal_is_reached(approach, goal, workspace.distances.at(goal))
   proof shortest_under_the_vessel(approach, goal, workspace.distances.at(goal), depth_cm)
-  route = search.trace_route(workspace.distances, approach.start, goal)
+  route = shortest.trace_route(workspace.distances, approach.start, goal)
   crossing = Crossing { depths: approach.depths, vessel: approach.vessel, route, depth_cm }
   limiting_cell = crossing.limiting_cell(edit workspace)
   old_surveys =

@@ -6,11 +6,11 @@
 
 part proofs/shoal
 
+import ./deepest
 import ./footprint { Footprint }
 import ./grid { Cell, Depth, Grid }
 import ./lattice { Field, Path, Waypoint, is_route }
 import ./promises
-import ./search
 import ./sweep { Sweep }
 import ./trial as trials { Trial, top_rank }
 import ./workspace as workspaces { Workspace }

@@ -8,11 +8,12 @@
 import ./approach as approaches { Approach }
 import ./bed as beds { Bed }
 import ./clearance
+import ./deepest
 import ./footprint { Span }
 import ./grid { Depth, impassable }
 import ./lattice { Field, Waypoint, same_shape }
 import ./promises
-import ./search
+import ./shortest
 import ./stretches { Stretches }
 import ./trial as trials { Trial }
 
@@ -31,7 +32,7 @@ pub type Workspace {
   pub readonly best_ranks: Field<i32>,
 }
   // The land is blank in every grid.
-  claim @approach.water.covers_field(@distances, search.unreached)
+  claim @approach.water.covers_field(@distances, shortest.unreached)
   claim if @ranks is some(bed) { bed.is_land_outside(@approach.water) }
   claim @approach.water.covers_field(@least_ranks, impassable)
   claim @approach.water.covers_field(@best_ranks, impassable)
@@ -43,7 +44,7 @@ pub fn Workspace.new(approach: Approach) -> Workspace {
 
   Workspace {
     approach,
-    distances: Field { lines: [], outside: search.unreached },
+    distances: Field { lines: [], outside: shortest.unreached },
     latest_trial: none,
     ranks: none,
     least_ranks: Field { lines: [], outside: impassable },
@@ -55,17 +56,17 @@ pub fn Workspace.new(approach: Approach) -> Workspace {
 pub fn Workspace.find_distances(edit self, depth: Depth, take goals: List<Waypoint>) {
   proved require depth <= @approach.least.at(@approach.start)
 
-  claim never panics except [search.route_is_too_long]
+  claim never panics except [shortest.route_is_too_long]
   claim identical(@approach, old @approach)
-  claim search.keeps_to_depth(@distances, @approach.least, depth)
-    and search.can_be_traced(@distances, @approach.start)
+  claim shortest.keeps_to_depth(@distances, @approach.least, depth)
+    and shortest.can_be_traced(@distances, @approach.start)
   claim every goal in goals {
-    search.none_is_shorter(@distances.at(goal), @approach.least, @approach.start, goal, depth)
+    shortest.none_is_shorter(@distances.at(goal), @approach.least, @approach.start, goal, depth)
   }
 
   wipe(edit @distances, @approach.water)
   reshape(edit @distances, @approach.least)
-  @distances = search.distances_from(@approach.least, @approach.start, depth, goals, @distances)
+  @distances = shortest.distances_from(@approach.least, @approach.start, depth, goals, @distances)
 }
 
 // Fills in `least_ranks` and `best_ranks`. Routes over one shoal often cross the same cells of it,
@@ -93,7 +94,7 @@ pub fn Workspace.run(edit self, trial: Trial) {
 
   wipe(edit @best_ranks, @approach.water)
   reshape(edit @best_ranks, @least_ranks)
-  @best_ranks = search.deepest_from(@least_ranks, @approach.start, @best_ranks)
+  @best_ranks = deepest.deepest_from(@least_ranks, @approach.start, @best_ranks)
 
   @ranks = ranks
   @latest_trial = trial
@@ -111,8 +112,8 @@ pub spec fn are_results(
 ) -> Bool {
   opaque
   trial.are_least_ranks(least, approach.depths, approach.vessel)
-    and search.bounds_routes(best, least, approach.start)
-    and search.has_routes(best, least, approach.start)
+    and deepest.bounds_routes(best, least, approach.start)
+    and deepest.has_routes(best, least, approach.start)
 }
 
 // Makes a used field blank again, and takes no time for the land.

@@ -5,9 +5,9 @@ part of passage
 spec fn has_distances_to(workspace: Workspace, goal: Waypoint) -> Bool {
   approach = workspace.approach
   depth = approach.deepest.at(goal)
-  search.keeps_to_depth(workspace.distances, approach.least, depth)
-    and search.can_be_traced(workspace.distances, approach.start)
-    and search.none_is_shorter(
+  shortest.keeps_to_depth(workspace.distances, approach.least, depth)
+    and shortest.can_be_traced(workspace.distances, approach.start)
+    and shortest.none_is_shorter(
       workspace.distances.at(goal),
       approach.least,
       approach.start,
@@ -22,7 +22,7 @@ proof fn shortest_under_the_vessel(
   distance: Int,
   depth: Depth,
 ) {
-  require search.none_is_shorter(distance, approach.least, approach.start, goal, depth)
+  require shortest.none_is_shorter(distance, approach.least, approach.start, goal, depth)
   claim promises.is_shortest(
     distance, approach.depths, approach.vessel, approach.start, goal, depth,
   )
@@ -44,7 +44,7 @@ proof fn goal_is_reached(approach: Approach, goal: Waypoint, distance: Int) {
   spec depth = approach.deepest.at(goal)
 
   require depth > impassable,
-    search.none_is_shorter(distance, approach.least, approach.start, goal, depth)
+    shortest.none_is_shorter(distance, approach.least, approach.start, goal, depth)
 
-  claim distance != search.unreached
+  claim distance != shortest.unreached
 }

@@ -20,7 +20,7 @@ proof fn best_rank_is_spared(
 
   require trial.are_least_ranks(least, crossing.depths, crossing.vessel),
     crossing.dredging_deepens(trial.cells, trial.first)
-  require search.bounds_routes(best, least, start), search.has_routes(best, least, start)
+  require deepest.bounds_routes(best, least, start), deepest.has_routes(best, least, start)
 
   claim rank >= 0 and crossing.dredging_deepens(trial.cells, trial.first + rank)
   claim rank == top_rank or not crossing.dredging_deepens(trial.cells, trial.first + rank + 1)
@@ -30,7 +30,7 @@ proof fn best_rank_is_spared(
       any point in path.points { least.at(point) <= rank }
     }
   } by {
-    search.no_route_is_deeper(best, least, path.points, start, goal)
+    deepest.no_route_is_deeper(best, least, path.points, start, goal)
   }
 }
 

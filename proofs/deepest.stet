@@ -1,6 +1,6 @@
 // Why the search for the deepest route ends, and finds only depths that a route has.
 
-part of search
+part of deepest
 
 // How much deeper the waypoints could still get. Each change to one uses some of it up.
 spec fn shortfall(deepest: Field<i32>) -> Int {

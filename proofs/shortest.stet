@@ -1,6 +1,6 @@
 // Why the search for a short route ends, with the shortest distances, which can be traced back.
 
-part of search
+part of shortest
 
 spec fn Queues.has(self, visit: Visit) -> Bool {
   @straight.items().has(visit) or @diagonal.items().has(visit)

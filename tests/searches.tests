@@ -1,4 +1,10 @@
+// The searches for depth and for length, on small lattices.
+
 import random
+import ../deepest { deepest_from }
+import ../grid { impassable }
+import ../lattice { Field, Waypoint }
+import ../shortest { distances_from, trace_route, unreached }
 
 const side = 8
 
@@ -63,11 +69,11 @@ test "both searches agree with a plain one, at every depth" (seed: u32) {
     if point == start or rng.below(4) > 0 { least.set(point, i32(rng.below(4))) }
   }
 
-  deepest = deepest_from(least, start, lattice.filled_like(least, impassable)).at(goal)
+  best_depth = deepest_from(least, start, lattice.filled_like(least, impassable)).at(goal)
   for depth in [i32(0), 1, 2, 3] {
     found = shortest_route(least, start, goal, depth)
     expected = plain_length(least, start, goal, depth)
-    expect (expected is not none) == (depth <= deepest)
+    expect (expected is not none) == (depth <= best_depth)
     expect found.map(route => length_of(route)) == expected
     route = found else continue
     expect route.first() == start and route.last() == goal
