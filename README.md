@@ -248,7 +248,7 @@ The claims are on the exports in harbor.stet, and promises.stet and plan_promise
 
 ### Only tested
 - Which of several equally good routes is returned, for a passage or a plan, and that a berth gets the same one alone as with other berths.
-- The C interface, threads that share a chart, and the planner, including its refusal of future dates and of files that are cut short. test/hosts.sh runs the programs in hosts/c/, some of them on 2,000 by 2,000 cells.
+- The C interface, threads that share a chart, and the planner, including its refusal of future dates and of files that are cut short. The scripts in test/ run the programs in hosts/c/, some of them on 2,000 by 2,000 cells.
 - That unsurveyed cells don't slow each further berth. hosts/c/test_sparse.c compares harbors that are mostly land with ones that have the same amount of water and no land.
 - That a request which runs out of memory keeps the chart, and gives back what it took. hosts/c/test_memory.c is compiled with the two functions above, and has each allocation fail in turn.
 

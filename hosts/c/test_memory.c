@@ -39,7 +39,7 @@ static void use_plans(const harbor_DredgingAnswerListOrDredgingError *answers) {
   }
 }
 
-// test/hosts.sh copies ask_for_passages and ask_for_plans to here from README.md.
+// test/readme.sh copies ask_for_passages and ask_for_plans to here from README.md.
 #include "readme_requests.h"
 
 static harbor_Request request_from(harbor_Cell entrance, int32_t width_cm) {

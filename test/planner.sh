@@ -1,39 +1,15 @@
 #!/bin/sh
-# Builds the library for C, and runs the C programs against it.
-set -eu
+# Tests the planner.
+. test/shared/build.sh
 
-stet build --lib c harbor.stet -o dist/c
-
-# Makes a program of this name from its own file, or from the files that follow.
-compile() {
-  name=$1
-  shift
-  test $# -gt 0 || set -- "hosts/c/$name.c"
-  cc -O2 -Wall -Wextra -Werror -iquote dist/c "$@" \
-    dist/c/harbor_rt.c dist/c/libharbor.a -pthread -o "dist/$name"
-}
-
-compile test_api
-dist/test_api
-
-sed -n '/^static harbor_TryStatus ask_for_/,/^}/p' README.md > dist/readme_requests.h
-compile test_memory -iquote dist hosts/c/test_memory.c
-dist/test_memory
-
-compile test_large
-dist/test_large
-
-compile test_sparse
-dist/test_sparse
-
-compile planner
-dist/planner < demo/plan.txt > dist/plan.out
+compile planner hosts/c/planner.c
+$dir/planner < demo/plan.txt > dist/plan.out
 diff demo/expected.txt dist/plan.out
 
 # Runs some commands on the demo's grid, and expects the planner to stop with this message.
 refuses() {
   status=0
-  printf 'chart 32 11 2000\n%b\n' "$1" | dist/planner 2> dist/plan.err || status=$?
+  printf 'chart 32 11 2000\n%b\n' "$1" | $dir/planner 2> dist/plan.err || status=$?
   test "$status" = 1
   echo "$2" | diff - dist/plan.err
 }
@@ -57,7 +33,7 @@ refuses "add 1 2026-03-02 dist/bottomless.txt" "input:2: reading 3 has no real d
 
 # Each kind of answer reaches C as itself. The middle cell of this channel is unsurveyed.
 printf '0 0 900\n1 0 700\n3 0 900\n4 0 900\n' > dist/channel.txt
-dist/planner > dist/plan.out <<END
+$dir/planner > dist/plan.out <<END
 chart 5 1 100
 add 1 2026-03-02 dist/channel.txt
 berth Near 1 0
@@ -77,7 +53,7 @@ Beyond, width 101 cm: too little surveyed water at the entrance
 END
 
 # So does each kind of answer about dredging. Protection starts at its line, and passages ignore it.
-dist/planner > dist/plan.out <<END
+$dir/planner > dist/plan.out <<END
 chart 5 1 2000000000
 add 1 2026-03-02 dist/channel.txt
 berth Near 1 0
@@ -121,7 +97,7 @@ refuses "protect 0 0\nprotect 32 0\nprotect 0 -1\nplan 0 0 100 2025-01-01\ndredg
 
 # A correction prints nothing, and holds from its line on.
 printf '0 0 1400\n1 0 1150\n2 0 1400\n3 0 1160\n4 0 1100\n5 0 1400\n' > dist/bars.txt
-dist/planner > dist/plan.out <<END
+$dir/planner > dist/plan.out <<END
 chart 6 1 1000
 add 1 2026-03-02 dist/bars.txt
 berth Quay 5 0
@@ -172,13 +148,13 @@ done
 for ending in '\n' '\r\n' '\r\r\n'; do
   printf "# Relevé.${ending}0 0 900${ending}${ending}0\t0\t200${ending}" > dist/spaced.txt
   printf 'chart 1 1 100\nadd 1 2026-03-02 dist/spaced.txt\nberth Here 0 0\nplan 0 0 100 2025-01-01\n' |
-    dist/planner > dist/plan.out
+    $dir/planner > dist/plan.out
   printf 'Here, width 100 cm: 200 cm, limited at (0, 0) by survey 1 of 2026-03-02\n  X\n' | diff - dist/plan.out
 done
 
 # Runs some commands on a row of three cells with a quay at its end, and then plans. Expects this
 # status, and this as the first line of the output or of the errors.
-planner=dist/planner
+planner=$dir/planner
 quay_gives() {
   status=0
   printf 'chart 3 1 1000\nberth Quay 2 0\n%b\nplan 0 0 1000 2025-01-01' "$1" |
@@ -202,7 +178,7 @@ refuses_future 9999-12-31
 
 # From here the planner's clock is stopped, so that midnight can't pass during a test.
 compile stopped_planner hosts/c/planner.c hosts/c/fixed_clock.c
-planner=dist/stopped_planner
+planner=$dir/stopped_planner
 export TZ=UTC0 NOW=1799323200  # This is noon on 2027-01-07.
 
 stops "add 1 2062-03-02 dist/base.txt\nadd 2 2026-11-20 dist/shoal.txt" "input:3: that date is in the future"
@@ -245,7 +221,7 @@ only_the_past_is_accepted UTC0 1835352000 20280228
 refuses_future 2028-02-29
 stops "add 1 2100-02-29 dist/base.txt" "input:3: there's no such date"
 
-planner=dist/planner
+planner=$dir/planner
 unset TZ NOW
 
 # A copy that failed mustn't hide a bank that dries.
@@ -338,7 +314,7 @@ done
 # Runs these commands and no others, and expects status 1 with this message.
 ends_with() {
   status=0
-  printf '%b' "$1" | dist/planner > dist/plan.out 2> dist/plan.err || status=$?
+  printf '%b' "$1" | $dir/planner > dist/plan.out 2> dist/plan.err || status=$?
   test "$status" = 1
   echo "$2" | diff - dist/plan.err
 }
