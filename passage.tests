@@ -4,18 +4,18 @@ import ./model
 
 const old_before = Date { year: 2022, month: 1, day: 1 }
 
-data Trip { depths: Grid, width_cm: Int, entrance: Cell, berth: Cell }
+data Voyage { depths: Grid, width_cm: Int, entrance: Cell, berth: Cell }
 
-fn random_trip(seed: Int) -> Trip {
+fn random_voyage(seed: Int) -> Voyage {
   var rng = random.new(u64(seed))
   depths = model.random_grid(edit rng)
   width_cm = model.random_width(edit rng)
   entrance = random_end(edit rng, depths, width_cm)
   berth = random_end(edit rng, depths, width_cm)
-  Trip { depths, width_cm, entrance, berth }
+  Voyage { depths, width_cm, entrance, berth }
 }
 
-// Usually picks a cell where the vessel fits, or few trips would get as far as a search.
+// Usually picks a cell where the vessel fits, or few voyages would get as far as a search.
 fn random_end(edit rng: random.Rng, depths: Grid, width_cm: Int) -> Cell {
   cells = model.cells_around(depths).filter(cell => depths.has(cell))
   roomy = cells.filter(cell => {
@@ -27,12 +27,12 @@ fn random_end(edit rng: random.Rng, depths: Grid, width_cm: Int) -> Cell {
   choices[rng.below(choices.size)]
 }
 
-fn Trip.answer(self) -> Answer {
+fn Voyage.answer(self) -> Answer {
   find_all(@depths, Footprint(@width_cm, model.cell_cm), @entrance, [@berth], old_before)[0]
 }
 
 // The cells under the vessel all along a move, where the library only looks at its ends.
-fn Trip.swept(self, from: Waypoint, to: Waypoint) -> List<Cell> {
+fn Voyage.swept(self, from: Waypoint, to: Waypoint) -> List<Cell> {
   [0.0, 0.25, 0.5, 0.75, 1.0].flat_map(part => {
     x = F64(from.x) + part * F64(to.x - from.x)
     y = F64(from.y) + part * F64(to.y - from.y)
@@ -42,11 +42,11 @@ fn Trip.swept(self, from: Waypoint, to: Waypoint) -> List<Cell> {
 
 const steps = [(2, 0), (-2, 0), (0, 2), (0, -2), (1, 1), (1, -1), (-1, 1), (-1, -1)]
 
-fn Trip.fits_at(self, cell: Cell) -> Bool {
+fn Voyage.fits_at(self, cell: Cell) -> Bool {
   model.shallowest(@depths, @swept(center_of(cell), center_of(cell))) is not none
 }
 
-fn Trip.has_route(self, depth: Int) -> Bool {
+fn Voyage.has_route(self, depth: Int) -> Bool {
   start = center_of(@entrance)
   var seen = Set<Waypoint>(), moves: List<(Waypoint, Waypoint)> = [(start, start)]
   while moves.pop() is some((from, to)) {
@@ -60,7 +60,7 @@ fn Trip.has_route(self, depth: Int) -> Bool {
   seen.has(center_of(@berth))
 }
 
-fn Trip.expect_right(self, found: Passage) {
+fn Voyage.expect_right(self, found: Passage) {
   route = found.route
   expect route.first() == center_of(@entrance) and route.last() == center_of(@berth)
   var under = @swept(route[0], route[0])
@@ -83,23 +83,23 @@ test "answers in random harbors agree with the model" {
   set_time_limit(120s)
   var kinds = Set<Text>()
   for seed in 0..1500 {
-    trip = random_trip(seed)
-    match trip.answer() {
+    voyage = random_voyage(seed)
+    match voyage.answer() {
       :found(found) => {
-        trip.expect_right(found)
+        voyage.expect_right(found)
         kinds.add("found")
       }
       :entrance_blocked => {
-        expect not trip.fits_at(trip.entrance)
+        expect not voyage.fits_at(voyage.entrance)
         kinds.add("entrance_blocked")
       }
       :berth_blocked => {
-        expect trip.fits_at(trip.entrance) and not trip.fits_at(trip.berth)
+        expect voyage.fits_at(voyage.entrance) and not voyage.fits_at(voyage.berth)
         kinds.add("berth_blocked")
       }
       :unreachable => {
-        expect trip.fits_at(trip.entrance) and trip.fits_at(trip.berth)
-        expect not trip.has_route(Int.min_value())
+        expect voyage.fits_at(voyage.entrance) and voyage.fits_at(voyage.berth)
+        expect not voyage.has_route(Int.min_value())
         kinds.add("unreachable")
       }
     }
@@ -108,7 +108,7 @@ test "answers in random harbors agree with the model" {
   expect kinds.size == 4
 }
 
-fn Trip.depth(self) -> i32 {
+fn Voyage.depth(self) -> i32 {
   if @answer() is :found(found) { found.depth_cm } else { impassable }
 }
 
@@ -116,17 +116,19 @@ test "a wider vessel never gets more water, and the way out is as deep as the wa
   seed: u32,
   extra_cm: u8,
 ) {
-  trip = random_trip(seed)
-  expect Trip { ..trip, width_cm: trip.width_cm + extra_cm }.depth() <= trip.depth()
-  expect Trip { ..trip, entrance: trip.berth, berth: trip.entrance }.depth() == trip.depth()
+  voyage = random_voyage(seed)
+  expect Voyage { ..voyage, width_cm: voyage.width_cm + extra_cm }.depth() <= voyage.depth()
+  expect Voyage { ..voyage, entrance: voyage.berth, berth: voyage.entrance }.depth()
+    == voyage.depth()
 }
 
 test "a berth gets the same answer alone as with others" (seed: u32) {
-  trip = random_trip(seed)
-  berths = model.cells_around(trip.depths).filter(cell => trip.depths.has(cell)) + [trip.berth]
-  vessel = Footprint(trip.width_cm, model.cell_cm)
-  together = find_all(trip.depths, vessel, trip.entrance, berths, old_before)
-  expect together == berths.map(berth => Trip { ..trip, berth }.answer())
+  voyage = random_voyage(seed)
+  berths =
+    model.cells_around(voyage.depths).filter(cell => voyage.depths.has(cell)) + [voyage.berth]
+  vessel = Footprint(voyage.width_cm, model.cell_cm)
+  together = find_all(voyage.depths, vessel, voyage.entrance, berths, old_before)
+  expect together == berths.map(berth => Voyage { ..voyage, berth }.answer())
 }
 
 // Each berth's searches run in the memory that the one before left, on both sides of the land.
@@ -141,9 +143,9 @@ test "berths round a bay get the model's answers, alone or with others" (seed: u
 
   water = model.cells_around(depths).filter(cell => depths.at(cell) is not none)
   berths = List.filled_by(8, _ => water[rng.below(water.size)])
-  trip = Trip { depths, width_cm: model.cell_cm, entrance: berths[0], berth: berths[0] }
+  voyage = Voyage { depths, width_cm: model.cell_cm, entrance: berths[0], berth: berths[0] }
   together =
-    find_all(depths, Footprint(trip.width_cm, model.cell_cm), trip.entrance, berths, old_before)
-  expect together == berths.map(berth => Trip { ..trip, berth }.answer())
-  if together[7] is :found(found) { Trip { ..trip, berth: berths[7] }.expect_right(found) }
+    find_all(depths, Footprint(voyage.width_cm, model.cell_cm), voyage.entrance, berths, old_before)
+  expect together == berths.map(berth => Voyage { ..voyage, berth }.answer())
+  if together[7] is :found(found) { Voyage { ..voyage, berth: berths[7] }.expect_right(found) }
 }

@@ -1,4 +1,4 @@
-fn at(column: i32, row: i32) -> Cell { Cell { column, row } }
+import ./tests/by_hand { at }
 
 expect group([]).is_empty()
 

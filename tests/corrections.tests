@@ -3,10 +3,9 @@
 import ../grid { Date, Sounding }
 import ../harbor { Chart }
 import ../survey { OldSurvey, Reading, Survey }
-import ./dredging { Trip, around_an_island, at, chart_of, march_2026, two_bars, written }
-
-const may_2019 = Date { year: 2019, month: 5, day: 14 }
-const november_2026 = Date { year: 2026, month: 11, day: 20 }
+import ./by_hand {
+  Trip, around_an_island, at, chart_of, march_2026, may_2019, november_2026, two_bars, written,
+}
 
 // The depths of a chart's first cells, as `written` takes them.
 fn first_row(chart: Chart, columns: Int) -> Text {

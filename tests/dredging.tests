@@ -1,54 +1,12 @@
 // Dredging plans for small harbors that are written out by hand.
 
-import ../dredging { DredgingAnswer, DredgingPlan }
-import ../grid { Cell, Date }
+import ../dredging { DredgingPlan }
+import ../grid { Date }
 import ../harbor { Chart, Request }
 import ../lattice { Waypoint }
-import ../passage { Passage }
-import ../survey { OldSurvey, Reading, Survey }
-
-pub fn at(column: i32, row: i32) -> Cell { Cell { column, row } }
-
-pub const march_2026 = Date { year: 2026, month: 3, day: 2 }
-
-// Each row has depths in centimeters, and a dot for a cell that wasn't measured.
-pub fn written(id: Int, date: Date, rows: [Str]) -> Survey {
-  var readings = List<Reading>()
-  for row, line in rows {
-    for column, word in line.words().list() {
-      depth = word.to_int() else continue
-      readings.push(Reading { cell: at(i32(column), i32(row)), depth_cm: i32(depth) })
-    }
-  }
-
-  Survey { id, date, readings }
-}
-
-pub fn chart_of(rows: [Str], cell_cm: i32 = 1000) -> Chart {
-  var chart = Chart.new(i32(rows[0].words().count()), i32(rows.size), cell_cm)
-  chart.add(written(1, march_2026, rows))
-  chart
-}
-
-pub data Trip { chart: Chart, entrance: Cell, berth: Cell, width_cm: i32 = 1000 }
-
-pub fn Trip.request(self) -> Request {
-  old_before = Date { year: 2025, month: 1, day: 1 }
-  Request { entrance: @entrance, width_cm: @width_cm, old_before }
-}
-
-fn Trip.ask(self, depth_cm: i32, protected: [Cell] = []) -> DredgingAnswer {
-  @chart.dredging_plans(@request(), [@berth], depth_cm, protected)[0]
-}
-
-pub fn Trip.plan(self, depth_cm: i32, protected: [Cell] = []) -> DredgingPlan {
-  :found(plan) = @ask(depth_cm, protected) else panic("there's no plan")
-  plan
-}
-
-pub fn Trip.passage(self) -> Passage {
-  :found(found) = @chart.passages(@request(), [@berth])[0] else panic("there's no passage")
-  found
+import ../survey { OldSurvey }
+import ./by_hand {
+  Trip, around_an_island, at, chart_of, march_2026, may_2019, november_2026, two_bars, written,
 }
 
 // The total volume, and then each shoal's volume and cuts.
@@ -62,8 +20,6 @@ fn summary(plan: DredgingPlan) -> Text {
   text
 }
 
-pub const two_bars = "1400 1150 1400 1160 1100 1400"
-
 test "two bars are two shoals, in the order that the vessel meets them" {
   trip = Trip { chart: chart_of([two_bars]), entrance: at(0, 0), berth: at(5, 0) }
   expect summary(trip.plan(1200)) == "190 | 50: (1,0) by 50 | 140: (3,0) by 40, (4,0) by 100"
@@ -76,7 +32,6 @@ test "two bars are two shoals, in the order that the vessel meets them" {
 }
 
 test "a survey of the finished cuts leaves nothing to dredge, until it's withdrawn" {
-  may_2019 = Date { year: 2019, month: 5, day: 14 }
   var trip = Trip { chart: Chart.new(6, 1, 1000), entrance: at(0, 0), berth: at(5, 0) }
   trip.chart.add(written(1, may_2019, [two_bars]))
   trip.chart.add(written(2, march_2026, ["1400 . 1400 . . 1400"]))
@@ -84,18 +39,12 @@ test "a survey of the finished cuts leaves nothing to dredge, until it's withdra
   expect summary(first) == "190 | 50: (1,0) by 50 | 140: (3,0) by 40, (4,0) by 100"
   expect first.old_surveys == [OldSurvey { date: may_2019, id: 1 }]
 
-  trip.chart.add(written(3, Date { year: 2026, month: 11, day: 20 }, [". 1200 . 1200 1200 ."]))
+  trip.chart.add(written(3, november_2026, [". 1200 . 1200 1200 ."]))
   expect trip.passage().depth_cm == 1200
   expect summary(trip.plan(1200)) == "0" and trip.plan(1200).old_surveys.is_empty()
 
   expect trip.chart.withdraw(3)
   expect trip.plan(1200) == first
-}
-
-pub fn around_an_island() -> Trip {
-  chart =
-    chart_of(["1400 1400  900 1400 1400", "1400    .    .    . 1400", "1400 1000 1000 1000 1400"])
-  Trip { chart, entrance: at(0, 1), berth: at(4, 1) }
 }
 
 test "the deepest way isn't always the cheapest" {
@@ -109,7 +58,7 @@ test "a protected cell is crossed only if it needs no cut" {
   trip = around_an_island()
   expect summary(trip.plan(1200, [at(2, 0)]))
     == "600 | 600: (1,2) by 200, (2,2) by 200, (3,2) by 200"
-  expect trip.ask(1200, [at(2, 0), at(2, 2)]) is :protected
+  expect trip.ask_for_plan(1200, [at(2, 0), at(2, 2)]) is :protected
 
   uncut = trip.plan(1000, [at(2, 0), at(2, 2)])
   expect summary(uncut) == "0" and uncut.route.any(point => (point.x, point.y) == (5, 5))
@@ -118,7 +67,7 @@ test "a protected cell is crossed only if it needs no cut" {
 test "protected cells may repeat or be unsurveyed, but have to be on the chart" {
   trip = around_an_island()
   expect trip.plan(1200, [at(2, 1), at(2, 1)]) == trip.plan(1200)
-  expect trip.ask(1200, [at(2, 0), at(5, 0), at(0, -1)]) fails :protected_off_chart(1)
+  expect trip.ask_for_plan(1200, [at(2, 0), at(5, 0), at(0, -1)]) fails :protected_off_chart(1)
 }
 
 test "a wide vessel needs cuts beside its route, and at both ends" {
@@ -167,10 +116,14 @@ test "what stops a passage comes before a protected cell" {
 
 test "an impossible depth is refused, and so is all that a request for passages refuses" {
   trip = around_an_island()
-  expect trip.ask(-2_147_483_648) fails :invalid_depth
-  expect Trip { ..trip, width_cm: 0 }.ask(1200) fails :invalid_request(:invalid_width)
-  expect Trip { ..trip, entrance: at(5, 0) }.ask(1200) fails :invalid_request(:entrance_off_chart)
-  expect Trip { ..trip, berth: at(0, 3) }.ask(1200) fails :invalid_request(:berth_off_chart(0))
+  expect trip.ask_for_plan(-2_147_483_648) fails :invalid_depth
+  expect Trip { ..trip, width_cm: 0 }.ask_for_plan(1200) fails :invalid_request(:invalid_width)
+  expect Trip { ..trip, entrance: at(5, 0) }.ask_for_plan(1200) fails :invalid_request(
+    :entrance_off_chart
+  )
+  expect Trip { ..trip, berth: at(0, 3) }.ask_for_plan(1200) fails :invalid_request(
+    :berth_off_chart(0)
+  )
 
   undated = Request { ..trip.request(), old_before: Date { year: 2025, month: 2, day: 29 } }
   expect trip.chart.dredging_plans(undated, [], 1200, []) fails :invalid_request(:invalid_date)
@@ -181,12 +134,12 @@ test "a volume is exact up to 64 bits, and too much after that" {
   trip = Trip { chart, entrance: at(0, 0), berth: at(0, 0), width_cm: 1 }
   expect trip.plan(2_000_000).volume_m3 == 8_000_000_000_000_000_000
   expect trip.plan(2_305_843).volume_m3 == 9_223_372_000_000_000_000
-  expect trip.ask(each(2_305_844, 3_000_000, 2_147_483_647)) is :too_much
+  expect trip.ask_for_plan(each(2_305_844, 3_000_000, 2_147_483_647)) is :too_much
 }
 
 test "shoals that each fit can be too much together" {
   chart = chart_of(["0 2000000 0"], cell_cm: 2_000_000_000)
-  expect Trip { chart, entrance: at(0, 0), berth: at(2, 0), width_cm: 1 }.ask(2_000_000)
+  expect Trip { chart, entrance: at(0, 0), berth: at(2, 0), width_cm: 1 }.ask_for_plan(2_000_000)
     is :too_much
 }
 
@@ -201,7 +154,7 @@ test "a cut can be too deep for 32 bits, and a required depth can be negative" {
 test "a vessel far wider than the chart is turned away at once" {
   chart = chart_of(["900"], cell_cm: 1)
   trip = Trip { chart, entrance: at(0, 0), berth: at(0, 0), width_cm: 2_147_483_647 }
-  expect trip.ask(1200) is :entrance_blocked
+  expect trip.ask_for_plan(1200) is :entrance_blocked
 }
 
 fn cells_along(route: [Waypoint]) -> List<(Int, Int)> {
@@ -228,33 +181,4 @@ test "an old survey that turns the route away isn't listed, for a passage or a p
   expect trip.passage().depth_cm == 900 and trip.passage().limiting_cell == at(1, 1)
   expect summary(trip.plan(1200)) == "300 | 300: (1,1) by 300"
   expect trip.passage().old_surveys.is_empty() and trip.plan(1200).old_surveys.is_empty()
-}
-
-test "the limiting cell isn't always the one to dredge" {
-  chart = chart_of(["1400 1400 1000 1400", "1400 1000 1000 1400"])
-  var trip = Trip { chart, entrance: at(0, 1), berth: at(3, 1) }
-  expect trip.passage().depth_cm == 1000 and trip.passage().limiting_cell == at(1, 1)
-
-  november_2026 = Date { year: 2026, month: 11, day: 20 }
-  trip.chart.add(written(2, november_2026, ["", ". 1400"]))
-  expect trip.passage().depth_cm == 1000 and trip.passage().limiting_cell == at(2, 1)
-
-  expect trip.chart.withdraw(2)
-  trip.chart.add(written(2, november_2026, [". . 1400"]))
-  expect trip.passage().depth_cm == 1400
-}
-
-// From 16 cells of land on, the bay cuts its row into two stretches.
-test "berths on both sides of a bay each get their own depth and limit" {
-  land: i32 = each(15, 16, 17)
-  chart = chart_of(["1400 1100 {". ".repeat(land)} 1000 1200", "1300 ".repeat(land + 4)])
-  berths = [at(land + 2, 0), at(1, 0), at(land + 3, 0), at(land + 3, 1)]
-  request = Trip { chart, entrance: at(0, 0), berth: berths[0] }.request()
-  found = chart.passages(request, berths).filter_map(answer => {
-    if answer is :found(each_found) { each_found } else { none }
-  })
-
-  expect found.map(each_found => each_found.depth_cm) == [1000, 1100, 1200, 1300]
-  expect found.map(each_found => each_found.limiting_cell)
-    == [berths[0], berths[1], berths[2], at(0, 1)]
 }
