@@ -6,8 +6,8 @@ import ../dredging { DredgingAnswer, DredgingPlan }
 import ../grid { Cell, Date }
 import ../passage { Answer }
 import ../survey { Reading, Survey }
-import ./histories { Case }
 import ./plain { Cost, Dredger, Point, center }
+import ./random_cases { Case, random_case }
 
 fn expect_cheapest(route: [Point], dredger: Dredger, costs: Map<Point, Cost>) {
   for i in 1..route.size {
@@ -47,7 +47,7 @@ fn passage_after(plan: DredgingPlan, depth_cm: i32, case: Case, berth: Cell) -> 
 // Returns the answers, once they've been compared.
 fn compare_with_the_model(seed: u32) -> List<DredgingAnswer> {
   var rng = random.new(seed)
-  case = histories.random_case(edit rng)
+  case = random_case(edit rng)
   depth_cm = i32(100 * (rng.below(6) - 1) + rng.below(2))
   rarity = [10, 60, 1000][rng.below(3)]
   protected = case.model.waters.shown.keys().filter(_ => rng.below(rarity) == 0)
