@@ -37,4 +37,17 @@ static inline harbor_Reading reading(int32_t column, int32_t row, int32_t depth_
   return (harbor_Reading){.cell = cell(column, row), .depth_cm = depth_cm};
 }
 
+static inline harbor_SoundingOrNone sounding(const harbor_Chart *chart, harbor_Cell at) {
+  return harbor_Chart_sounding(chart, &at);
+}
+
+// A survey from before 2025 is old.
+static inline harbor_Request request_from(harbor_Cell entrance, int32_t width_cm) {
+  return (harbor_Request){
+    .entrance = entrance,
+    .width_cm = width_cm,
+    .old_before = {.year = 2025, .month = 1, .day = 1},
+  };
+}
+
 #endif

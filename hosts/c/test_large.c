@@ -12,18 +12,13 @@ static void lap(const char *what) {
   last = now;
 }
 
-static const harbor_Request request = {
-  .entrance = {.column = 60, .row = 60},
-  .width_cm = WIDTH_CM,
-  .old_before = {.year = 2025, .month = 1, .day = 1},
-};
-
 static void place_berths(harbor_Cell berths[BERTHS], int side) {
   for (int i = 0; i < BERTHS; i++) berths[i] = cell(side - 60, 60 + i * (side - 120) / BERTHS);
 }
 
 // Every berth is behind a bar down the middle of the harbor, which has to be what limits it.
 static void check_passages(const harbor_Chart *chart, int side, size_t berth_count, int32_t depth_cm) {
+  harbor_Request request = request_from(cell(60, 60), WIDTH_CM);
   harbor_Cell berths[BERTHS];
   place_berths(berths, side);
   harbor_AnswerListOrRequestError answers =
@@ -42,6 +37,7 @@ static void check_passages(const harbor_Chart *chart, int side, size_t berth_cou
 
 // Checks each berth's cuts against the chart and its volume, and that it has this many of them.
 static void check_dredging(const harbor_Chart *chart, int side, int32_t depth_cm, size_t fewest, size_t most) {
+  harbor_Request request = request_from(cell(60, 60), WIDTH_CM);
   harbor_Cell berths[BERTHS];
   place_berths(berths, side);
   harbor_DredgingAnswerListOrDredgingError answers = harbor_Chart_dredging_plans(

@@ -1,4 +1,4 @@
-// Tests requests that run out of memory, made as README.md says.
+// Tests calls that run out of memory. Requests are made as README.md says, except in the last test.
 #include "meter.h"
 
 // What the latest request gave: its first berth's depth or volume, and a digest of every answer.
@@ -41,10 +41,6 @@ static void use_plans(const harbor_DredgingAnswerListOrDredgingError *answers) {
 
 // test/readme.sh copies ask_for_passages and ask_for_plans to here from README.md.
 #include "readme_requests.h"
-
-static harbor_Request request_from(harbor_Cell entrance, int32_t width_cm) {
-  return (harbor_Request){entrance, width_cm, .old_before = {.year = 2025, .month = 1, .day = 1}};
-}
 
 static void test_a_passage_still_fits_after_a_plan_that_does_not(void) {
   enum { SIDE = 2000 };
@@ -136,10 +132,73 @@ static void test_a_chart_with_a_heap(void) {
   CHECK(meter.held == 0);
 }
 
+static void test_a_correction_needs_no_memory_and_leaves_our_readings_alone(void) {
+  harbor_Chart chart = new_chart(2, 1, 100);
+  harbor_Reading readings[] = {reading(0, 0, 700), reading(1, 0, INT32_MAX)};
+  add(&chart, 1, 2020, readings, 2);
+
+  meter.allocations_left = 0;
+  harbor_NothingOrCorrectionError corrected = harbor_Chart_correct(&chart, (1LL << 32) + 1, 0);
+  CHECK(corrected.kind == harbor_NothingOrCorrectionError_failed);
+  CHECK(corrected.failed.kind == harbor_CorrectionError_no_such_survey);
+
+  corrected = harbor_Chart_correct(&chart, 1, 1);
+  CHECK(corrected.kind == harbor_NothingOrCorrectionError_failed);
+  CHECK(corrected.failed.kind == harbor_CorrectionError_invalid_depth && corrected.failed.invalid_depth == 1);
+
+  CHECK(harbor_Chart_correct(&chart, 1, -30).kind == harbor_NothingOrCorrectionError_ok);
+  meter.allocations_left = SIZE_MAX;
+
+  CHECK(sounding(&chart, cell(0, 0)).value.depth_cm == 670 && readings[0].depth_cm == 700);
+  harbor_drop_Chart(&chart);
+}
+
+// README.md says that a NULL heap leaks, but keeps the chart. Every other request here has a heap.
+static void test_a_chart_survives_requests_with_a_null_heap(void) {
+  harbor_Chart chart = new_chart(2, 1, 100);
+  harbor_Reading readings[] = {reading(0, 0, 700), reading(1, 0, 700)};
+  add(&chart, 1, 2020, readings, 2);
+  harbor_Request request = request_from(cell(0, 0), 100);
+  harbor_Cell berth = cell(1, 0);
+  harbor_CellSlice berths = {&berth, 1};
+
+  // Each allocation fails in turn. These are static because harbor_TRY uses setjmp.
+  static harbor_AnswerListOrRequestError answers;
+  static int stops;
+  meter.allocations_left = 0;
+  while (harbor_TRY(NULL, answers = harbor_Chart_passages(&chart, &request, berths)) != harbor_RETURNED) {
+    meter.allocations_left = ++stops;
+  }
+  meter.allocations_left = SIZE_MAX;
+
+  CHECK(stops > 0 && answers.kind == harbor_AnswerListOrRequestError_ok);
+  CHECK(answers.ok.data[0].kind == harbor_Answer_found && answers.ok.data[0].found.depth_cm == 700);
+  harbor_drop_AnswerList(&answers.ok);
+
+  static harbor_DredgingAnswerListOrDredgingError plans;
+  harbor_CellSlice no_cells = {NULL, 0};
+  meter.allocations_left = stops = 0;
+  while (harbor_TRY(NULL, plans = harbor_Chart_dredging_plans(&chart, &request, berths, 900, no_cells)) !=
+         harbor_RETURNED) {
+    meter.allocations_left = ++stops;
+  }
+  meter.allocations_left = SIZE_MAX;
+
+  CHECK(stops > 0 && plans.kind == harbor_DredgingAnswerListOrDredgingError_ok);
+  CHECK(plans.ok.data[0].kind == harbor_DredgingAnswer_found && plans.ok.data[0].found.volume_m3 == 4);
+  CHECK(sounding(&chart, berth).value.depth_cm == 700);
+  harbor_drop_DredgingAnswerList(&plans.ok);
+  harbor_drop_Chart(&chart);
+}
+
 int main(void) {
   harbor_use_allocator(&metered);
   for (unsigned seed = 0; seed < 24; seed++) test_each_allocation_of_any_request_may_fail(seed);
   test_a_passage_still_fits_after_a_plan_that_does_not();
   test_a_chart_with_a_heap();
+  test_a_correction_needs_no_memory_and_leaves_our_readings_alone();
   CHECK(meter.held == 0);
+
+  // This leaks, so it comes last.
+  test_a_chart_survives_requests_with_a_null_heap();
 }

@@ -112,7 +112,7 @@ typedef struct { double seconds, megabytes; } Cost;
 
 // Checks the passages to the first few berths.
 static Cost cost_of_passages(const Harbor *harbor, const harbor_Chart *chart, int count) {
-  harbor_Request request = {harbor->entrance, 1000 * unit, .old_before = {.year = 2025, .month = 1, .day = 1}};
+  harbor_Request request = request_from(harbor->entrance, 1000 * unit);
   clock_t start = clock();
   meter.taken = 0;
   harbor_AnswerListOrRequestError answers =
