@@ -38,6 +38,7 @@ typedef struct {
   int word_count;
 } Input;
 
+// All that the commands so far have set up.
 typedef struct {
   harbor_Chart chart;
   int32_t columns, rows;
@@ -46,7 +47,7 @@ typedef struct {
   size_t berth_count;
   harbor_Cell *protected_cells;
   size_t protected_count;
-} Plan;
+} Planner;
 
 __attribute__((noreturn, format(printf, 2, 3)))
 static void refuse(const Input *input, const char *format, ...) {
@@ -161,14 +162,14 @@ static harbor_ReadingList read_readings(const Input *command, const char *path) 
   return readings;
 }
 
-static void add_survey(Plan *plan, const Input *input) {
+static void add_survey(Planner *planner, const Input *input) {
   harbor_Survey survey = {.id = id_at(input, 1), .date = date_at(input, 2)};
 
   // Such a survey would hide any shoal that's found before its date.
   if (is_after_today(input, survey.date) && is_real_day(survey.date)) refuse(input, "that date is in the future");
 
   survey.readings = read_readings(input, input->words[3]);
-  harbor_NothingOrSurveyError added = harbor_Chart_add(&plan->chart, &survey);
+  harbor_NothingOrSurveyError added = harbor_Chart_add(&planner->chart, &survey);
   free(survey.readings.data);
   if (added.kind == harbor_NothingOrSurveyError_ok) return;
 
@@ -184,10 +185,10 @@ static void add_survey(Plan *plan, const Input *input) {
 
 static const char NO_SUCH_SURVEY[] = "there's no such survey";
 
-static void correct_survey(Plan *plan, const Input *input) {
+static void correct_survey(Planner *planner, const Input *input) {
   int64_t id = id_at(input, 1);
   int32_t amount_cm = number_at(input, 2);
-  harbor_NothingOrCorrectionError corrected = harbor_Chart_correct(&plan->chart, id, amount_cm);
+  harbor_NothingOrCorrectionError corrected = harbor_Chart_correct(&planner->chart, id, amount_cm);
   if (corrected.kind == harbor_NothingOrCorrectionError_ok) return;
 
   switch (corrected.failed.kind) {
@@ -197,46 +198,47 @@ static void correct_survey(Plan *plan, const Input *input) {
   }
 }
 
-static void add_berth(Plan *plan, const Input *input) {
-  size_t index = plan->berth_count++;
-  plan->berths = allocated(realloc(plan->berths, plan->berth_count * sizeof(harbor_Cell)));
-  plan->berth_names = allocated(realloc(plan->berth_names, plan->berth_count * sizeof(char *)));
-  plan->berths[index] = cell_at(input, 2);
-  plan->berth_names[index] = allocated(strdup(input->words[1]));
+static void add_berth(Planner *planner, const Input *input) {
+  size_t index = planner->berth_count++;
+  planner->berths = allocated(realloc(planner->berths, planner->berth_count * sizeof(harbor_Cell)));
+  planner->berth_names = allocated(realloc(planner->berth_names, planner->berth_count * sizeof(char *)));
+  planner->berths[index] = cell_at(input, 2);
+  planner->berth_names[index] = allocated(strdup(input->words[1]));
 }
 
-static void protect(Plan *plan, const Input *input) {
-  size_t index = plan->protected_count++;
-  plan->protected_cells = allocated(realloc(plan->protected_cells, plan->protected_count * sizeof(harbor_Cell)));
-  plan->protected_cells[index] = cell_at(input, 1);
+static void protect(Planner *planner, const Input *input) {
+  size_t index = planner->protected_count++;
+  planner->protected_cells =
+      allocated(realloc(planner->protected_cells, planner->protected_count * sizeof(harbor_Cell)));
+  planner->protected_cells[index] = cell_at(input, 1);
 }
 
-static void mark(const Plan *plan, char *map, harbor_Cell cell, char symbol) {
-  map[(size_t)cell.row * plan->columns + cell.column] = symbol;
+static void mark(const Planner *planner, char *map, harbor_Cell cell, char symbol) {
+  map[(size_t)cell.row * planner->columns + cell.column] = symbol;
 }
 
 // Starts a map, with : for water that's shallower than this depth and # for unsurveyed cells.
-static char *new_map(const Plan *plan, int32_t depth_cm) {
-  char *map = allocated(calloc(plan->rows, plan->columns));
-  for (int32_t row = 0; row < plan->rows; row++) {
-    for (int32_t column = 0; column < plan->columns; column++) {
+static char *new_map(const Planner *planner, int32_t depth_cm) {
+  char *map = allocated(calloc(planner->rows, planner->columns));
+  for (int32_t row = 0; row < planner->rows; row++) {
+    for (int32_t column = 0; column < planner->columns; column++) {
       harbor_Cell cell = {.column = column, .row = row};
-      harbor_SoundingOrNone shown = harbor_Chart_sounding(&plan->chart, &cell);
-      mark(plan, map, cell, !shown.is_some ? '#' : shown.value.depth_cm < depth_cm ? ':' : '.');
+      harbor_SoundingOrNone shown = harbor_Chart_sounding(&planner->chart, &cell);
+      mark(planner, map, cell, !shown.is_some ? '#' : shown.value.depth_cm < depth_cm ? ':' : '.');
     }
   }
   return map;
 }
 
-static void mark_route(const Plan *plan, char *map, const harbor_WaypointList *route) {
+static void mark_route(const Planner *planner, char *map, const harbor_WaypointList *route) {
   for (size_t i = 0; i < route->size; i++) {
-    mark(plan, map, (harbor_Cell){.column = route->data[i].x / 2, .row = route->data[i].y / 2}, 'o');
+    mark(planner, map, (harbor_Cell){.column = route->data[i].x / 2, .row = route->data[i].y / 2}, 'o');
   }
 }
 
-static void print_map(const Plan *plan, const char *map) {
-  for (int32_t row = 0; row < plan->rows; row++) {
-    printf("  %.*s\n", plan->columns, map + (size_t)row * plan->columns);
+static void print_map(const Planner *planner, const char *map) {
+  for (int32_t row = 0; row < planner->rows; row++) {
+    printf("  %.*s\n", planner->columns, map + (size_t)row * planner->columns);
   }
 }
 
@@ -252,25 +254,25 @@ static void print_old_surveys(const harbor_OldSurveyList *surveys) {
 }
 
 // The map has X for the limiting cell.
-static void print_passage(const Plan *plan, const harbor_Passage *passage) {
+static void print_passage(const Planner *planner, const harbor_Passage *passage) {
   harbor_Cell limit = passage->limiting_cell;
-  harbor_Sounding shoal = harbor_Chart_sounding(&plan->chart, &limit).value;
+  harbor_Sounding shoal = harbor_Chart_sounding(&planner->chart, &limit).value;
   printf("%d cm, limited at (%d, %d) by ", passage->depth_cm, limit.column, limit.row);
   print_survey(shoal.survey_id, shoal.date);
   print_old_surveys(&passage->old_surveys);
 
-  char *map = new_map(plan, passage->depth_cm);
-  mark_route(plan, map, &passage->route);
-  mark(plan, map, limit, 'X');
-  print_map(plan, map);
+  char *map = new_map(planner, passage->depth_cm);
+  mark_route(planner, map, &passage->route);
+  mark(planner, map, limit, 'X');
+  print_map(planner, map);
   free(map);
 }
 
 // The map has X for each cut, even on the route, and P for protected cells that aren't on the route.
-static void print_dredging(const Plan *plan, const harbor_DredgingPlan *dredging, int32_t depth_cm) {
-  char *map = new_map(plan, depth_cm);
-  for (size_t i = 0; i < plan->protected_count; i++) mark(plan, map, plan->protected_cells[i], 'P');
-  mark_route(plan, map, &dredging->route);
+static void print_dredging(const Planner *planner, const harbor_DredgingPlan *dredging, int32_t depth_cm) {
+  char *map = new_map(planner, depth_cm);
+  for (size_t i = 0; i < planner->protected_count; i++) mark(planner, map, planner->protected_cells[i], 'P');
+  mark_route(planner, map, &dredging->route);
 
   printf("dredge %" PRId64 " m3\n", dredging->volume_m3);
   for (size_t i = 0; i < dredging->shoals.size; i++) {
@@ -278,10 +280,10 @@ static void print_dredging(const Plan *plan, const harbor_DredgingPlan *dredging
     harbor_Cell first = shoal->cuts.data[0].cell;
     printf("  shoal at (%d, %d): %zu cell%s, %" PRId64 " m3\n", first.column, first.row, shoal->cuts.size,
            shoal->cuts.size == 1 ? "" : "s", shoal->volume_m3);
-    for (size_t j = 0; j < shoal->cuts.size; j++) mark(plan, map, shoal->cuts.data[j].cell, 'X');
+    for (size_t j = 0; j < shoal->cuts.size; j++) mark(planner, map, shoal->cuts.data[j].cell, 'X');
   }
   print_old_surveys(&dredging->old_surveys);
-  print_map(plan, map);
+  print_map(planner, map);
   free(map);
 }
 
@@ -293,13 +295,13 @@ static harbor_Request request_in(const Input *input) {
   };
 }
 
-static void refuse_request(const Plan *plan, const Input *input, harbor_RequestError error) {
+static void refuse_request(const Planner *planner, const Input *input, harbor_RequestError error) {
   switch (error.kind) {
     case harbor_RequestError_invalid_width: refuse(input, "the width has to be at least 1 cm");
     case harbor_RequestError_invalid_date: refuse(input, "there's no such date");
     case harbor_RequestError_entrance_off_chart: refuse(input, "the entrance is off the chart");
     case harbor_RequestError_berth_off_chart:
-      refuse(input, "%s is off the chart", plan->berth_names[error.berth_off_chart]);
+      refuse(input, "%s is off the chart", planner->berth_names[error.berth_off_chart]);
   }
 }
 
@@ -307,16 +309,16 @@ static const char ENTRANCE_BLOCKED[] = "too little surveyed water at the entranc
 static const char BERTH_BLOCKED[] = "too little surveyed water at the berth";
 static const char UNREACHABLE[] = "no surveyed passage is wide enough";
 
-static void plan_passages(const Plan *plan, const Input *input) {
+static void plan_passages(const Planner *planner, const Input *input) {
   harbor_Request request = request_in(input);
-  harbor_CellSlice berths = {plan->berths, plan->berth_count};
-  harbor_AnswerListOrRequestError answers = harbor_Chart_passages(&plan->chart, &request, berths);
-  if (answers.kind == harbor_AnswerListOrRequestError_failed) refuse_request(plan, input, answers.failed);
+  harbor_CellSlice berths = {planner->berths, planner->berth_count};
+  harbor_AnswerListOrRequestError answers = harbor_Chart_passages(&planner->chart, &request, berths);
+  if (answers.kind == harbor_AnswerListOrRequestError_failed) refuse_request(planner, input, answers.failed);
 
   for (size_t i = 0; i < answers.ok.size; i++) {
-    printf("%s, width %d cm: ", plan->berth_names[i], request.width_cm);
+    printf("%s, width %d cm: ", planner->berth_names[i], request.width_cm);
     switch (answers.ok.data[i].kind) {
-      case harbor_Answer_found: print_passage(plan, &answers.ok.data[i].found); break;
+      case harbor_Answer_found: print_passage(planner, &answers.ok.data[i].found); break;
       case harbor_Answer_entrance_blocked: puts(ENTRANCE_BLOCKED); break;
       case harbor_Answer_berth_blocked: puts(BERTH_BLOCKED); break;
       case harbor_Answer_unreachable: puts(UNREACHABLE); break;
@@ -325,30 +327,30 @@ static void plan_passages(const Plan *plan, const Input *input) {
   harbor_drop_AnswerList(&answers.ok);
 }
 
-static void refuse_dredging(const Plan *plan, const Input *input, harbor_DredgingError error) {
+static void refuse_dredging(const Planner *planner, const Input *input, harbor_DredgingError error) {
   switch (error.kind) {
-    case harbor_DredgingError_invalid_request: refuse_request(plan, input, error.invalid_request); break;
+    case harbor_DredgingError_invalid_request: refuse_request(planner, input, error.invalid_request); break;
     case harbor_DredgingError_invalid_depth: refuse(input, "that isn't a real depth");
     case harbor_DredgingError_protected_off_chart: {
-      harbor_Cell cell = plan->protected_cells[error.protected_off_chart];
+      harbor_Cell cell = planner->protected_cells[error.protected_off_chart];
       refuse(input, "protected cell (%d, %d) is off the chart", cell.column, cell.row);
     }
   }
 }
 
-static void plan_dredging(const Plan *plan, const Input *input) {
+static void plan_dredging(const Planner *planner, const Input *input) {
   harbor_Request request = request_in(input);
   int32_t depth_cm = number_at(input, 5);
-  harbor_CellSlice berths = {plan->berths, plan->berth_count};
-  harbor_CellSlice protected_cells = {plan->protected_cells, plan->protected_count};
+  harbor_CellSlice berths = {planner->berths, planner->berth_count};
+  harbor_CellSlice protected_cells = {planner->protected_cells, planner->protected_count};
   harbor_DredgingAnswerListOrDredgingError answers =
-      harbor_Chart_dredging_plans(&plan->chart, &request, berths, depth_cm, protected_cells);
-  if (answers.kind == harbor_DredgingAnswerListOrDredgingError_failed) refuse_dredging(plan, input, answers.failed);
+      harbor_Chart_dredging_plans(&planner->chart, &request, berths, depth_cm, protected_cells);
+  if (answers.kind == harbor_DredgingAnswerListOrDredgingError_failed) refuse_dredging(planner, input, answers.failed);
 
   for (size_t i = 0; i < answers.ok.size; i++) {
-    printf("%s, width %d cm, depth %d cm: ", plan->berth_names[i], request.width_cm, depth_cm);
+    printf("%s, width %d cm, depth %d cm: ", planner->berth_names[i], request.width_cm, depth_cm);
     switch (answers.ok.data[i].kind) {
-      case harbor_DredgingAnswer_found: print_dredging(plan, &answers.ok.data[i].found, depth_cm); break;
+      case harbor_DredgingAnswer_found: print_dredging(planner, &answers.ok.data[i].found, depth_cm); break;
       case harbor_DredgingAnswer_entrance_blocked: puts(ENTRANCE_BLOCKED); break;
       case harbor_DredgingAnswer_berth_blocked: puts(BERTH_BLOCKED); break;
       case harbor_DredgingAnswer_unreachable: puts(UNREACHABLE); break;
@@ -363,41 +365,41 @@ static bool is_command(const Input *input, const char *name, int argument_count)
   return strcmp(input->words[0], name) == 0 && input->word_count == argument_count + 1;
 }
 
-static Plan start_plan(Input *input) {
+static Planner start_planner(Input *input) {
   if (!next_line(input) || !is_command(input, "chart", 3)) refuse(input, "expected chart COLUMNS ROWS CELL_CM");
   int32_t columns = number_at(input, 1), rows = number_at(input, 2);
   harbor_ChartOrChartError made = harbor_Chart_new(columns, rows, number_at(input, 3));
   if (made.kind == harbor_ChartOrChartError_failed) refuse(input, "each size has to be at least 1");
-  return (Plan){.chart = made.ok, .columns = columns, .rows = rows};
+  return (Planner){.chart = made.ok, .columns = columns, .rows = rows};
 }
 
 int main(void) {
   Input input = {.file = stdin, .name = "input"};
-  Plan plan = start_plan(&input);
+  Planner planner = start_planner(&input);
   while (next_line(&input)) {
     if (is_command(&input, "add", 3)) {
-      add_survey(&plan, &input);
+      add_survey(&planner, &input);
     } else if (is_command(&input, "correct", 2)) {
-      correct_survey(&plan, &input);
+      correct_survey(&planner, &input);
     } else if (is_command(&input, "withdraw", 1)) {
-      if (!harbor_Chart_withdraw(&plan.chart, id_at(&input, 1))) refuse(&input, NO_SUCH_SURVEY);
+      if (!harbor_Chart_withdraw(&planner.chart, id_at(&input, 1))) refuse(&input, NO_SUCH_SURVEY);
     } else if (is_command(&input, "berth", 3)) {
-      add_berth(&plan, &input);
+      add_berth(&planner, &input);
     } else if (is_command(&input, "plan", 4)) {
-      plan_passages(&plan, &input);
+      plan_passages(&planner, &input);
     } else if (is_command(&input, "protect", 2)) {
-      protect(&plan, &input);
+      protect(&planner, &input);
     } else if (is_command(&input, "dredge", 5)) {
-      plan_dredging(&plan, &input);
+      plan_dredging(&planner, &input);
     } else {
       refuse(&input, "unknown command, or the wrong number of words");
     }
   }
 
-  for (size_t i = 0; i < plan.berth_count; i++) free(plan.berth_names[i]);
-  free(plan.berth_names);
-  free(plan.berths);
-  free(plan.protected_cells);
-  harbor_drop_Chart(&plan.chart);
+  for (size_t i = 0; i < planner.berth_count; i++) free(planner.berth_names[i]);
+  free(planner.berth_names);
+  free(planner.berths);
+  free(planner.protected_cells);
+  harbor_drop_Chart(&planner.chart);
   if (fflush(stdout) != 0 || ferror(stdout)) refuse(&input, "couldn't write the output");
 }
