@@ -1,40 +1,48 @@
 # Harbor Depth Chart
 
-A library for C programs. It assembles a grid of harbor depths from overlapping, dated surveys. Given the width of water that a vessel needs, it finds the deepest route from the entrance to each berth, the cell that limits it, and the old surveys that it relies on. Given a required depth too, it plans what to dredge. The caller keeps the files and maps.
+This is a library for C programs. It assembles a grid of harbor depths from overlapping, dated surveys. Given the width of water that a vessel needs, it finds a *passage* to each berth: the deepest route from the entrance, the cell that limits it, and the old surveys that it relies on. Given a required depth too, it plans what to dredge. Your program keeps the files and maps.
 
-## Build it, and run the demo
+## Find a passage, and plan the dredging
 
-```sh
-stet release harbor.stet --lib c -o out
-cc -O2 -iquote out hosts/c/planner.c out/libharbor.a -pthread -o out/planner
-out/planner < demo/plan.txt
-```
-
-The planner is a small caller, whose commands are listed at the top of hosts/c/planner.c. In the demo, sand shoals a channel, a dredger clears it, and the dredger's survey is withdrawn. This is its first answer, where `o` is the route, `X` limits it, `:` is shallower and `#` is unsurveyed:
-
-```text
-Phosphates, width 5000 cm: 1030 cm, limited at (9, 7) by survey 1 of 2019-05-14
-  relies on old survey 1 of 2019-05-14
-  ......##########################
-  ......##########..........######
-  ........:::::.............######
-  ........:::::....ooooooo..######
-  ........:::::...oo........######
-  ..o...########.oo.#####.########
-  ...o..########.o..#####.########
-  ....o....X.....o..###.........##
-  .....ooooooooooo..###.........##
-  ..................###.........##
-  ......##########################
-```
-
-The planner refuses a survey's file that's empty or doesn't end with a line feed, with "the file may be cut short". For a survey with no readings, give it a comment line. **A cut just after a line ending can't be seen:** the readings after it are lost without warning, and an older survey may then hide a shoal. So compare a copy's size or checksum with the original's.
-
-## Call it
+Save this program as example.c. It surveys a channel and asks about one berth, before and after the survey is corrected.
 
 ```c
 #include <stdio.h>
+#include <stdlib.h>
 #include "harbor.h"
+
+static void report(const harbor_Chart *chart) {
+  harbor_Request request = {
+    .entrance = {.column = 0, .row = 0},
+    .width_cm = 4000,
+    .old_before = {.year = 2025, .month = 1, .day = 1},
+  };
+  harbor_Cell berth = {.column = 2, .row = 0};
+  harbor_CellSlice berths = {&berth, 1};
+
+  harbor_AnswerListOrRequestError answers = harbor_Chart_passages(chart, &request, berths);
+  if (answers.kind != harbor_AnswerListOrRequestError_ok) exit(1);
+  if (answers.ok.data[0].kind == harbor_Answer_found) {
+    const harbor_Passage *passage = &answers.ok.data[0].found;
+    printf("%d cm at column %d, old surveys: %zu\n", passage->depth_cm,
+           passage->limiting_cell.column, passage->old_surveys.size);
+  } else {
+    puts("no passage");
+  }
+  harbor_drop_AnswerList(&answers.ok);
+
+  // What would it take to have 12 m, without cutting into a pipeline?
+  harbor_Cell pipeline = {.column = 0, .row = 0};
+  harbor_DredgingAnswerListOrDredgingError plans =
+      harbor_Chart_dredging_plans(chart, &request, berths, 1200, (harbor_CellSlice){&pipeline, 1});
+  if (plans.kind != harbor_DredgingAnswerListOrDredgingError_ok) exit(1);
+  if (plans.ok.data[0].kind == harbor_DredgingAnswer_found) {
+    printf("dredge %lld m3\n", (long long)plans.ok.data[0].found.volume_m3);
+  } else {
+    puts("no plan");
+  }
+  harbor_drop_DredgingAnswerList(&plans.ok);
+}
 
 int main(void) {
   // Three columns and one row of 50 m cells.
@@ -53,116 +61,106 @@ int main(void) {
     .readings = {.data = readings, .size = 3},  // Leave the capacity 0. The chart makes a copy.
   };
   if (harbor_Chart_add(&chart, &survey).kind != harbor_NothingOrSurveyError_ok) return 1;
+  report(&chart);
 
-  harbor_Request request = {
-    .entrance = {.column = 0, .row = 0},
-    .width_cm = 4000,
-    .old_before = {.year = 2025, .month = 1, .day = 1},
-  };
-  harbor_Cell berth = {.column = 2, .row = 0};
-  harbor_AnswerListOrRequestError answers =
-      harbor_Chart_passages(&chart, &request, (harbor_CellSlice){&berth, 1});
-  if (answers.kind != harbor_AnswerListOrRequestError_ok) return 1;
+  // The survey was reduced with the wrong tide, so every reading is 30 cm too deep.
+  if (harbor_Chart_correct(&chart, 1, -30).kind != harbor_NothingOrCorrectionError_ok) return 1;
+  report(&chart);
 
-  if (answers.ok.data[0].kind == harbor_Answer_found) {
-    const harbor_Passage *passage = &answers.ok.data[0].found;
-    // Prints "950 cm at column 1, old surveys: 1".
-    printf("%d cm at column %d, old surveys: %zu\n", passage->depth_cm,
-           passage->limiting_cell.column, passage->old_surveys.size);
-  } else {
-    puts("no passage");
-  }
-
-  harbor_drop_AnswerList(&answers.ok);
   harbor_drop_Chart(&chart);
 }
 ```
 
-Two more calls are `harbor_Chart_withdraw(&chart, id)`, and `harbor_Chart_sounding(&chart, &cell)` for a cell's depth and the survey that governs it. out/harbor.h describes every type and refusal.
+Build the library, and then build and run the program.
 
-- **Depths** are whole centimeters below one datum, and negative on a bank that dries. A passage is returned however shallow it is, so compare its depth with the draft and the tide. Leave land out of your surveys.
-- **Of two surveys from one day,** the shallower reading governs. So a survey taken after dredging only replaces one from an earlier day. To replace one from the same day, withdraw that one.
-- **The vessel** is a disc as wide as its clearance. It's centered on the entrance's cell at the start, and on the berth's at the end, so both have to be half that width from quays and from the chart's edge.
-- **A route** runs through the centers and corners of cells, in eight directions. Its waypoints count half cells, so one is `x * cell_cm / 2` centimeters from the chart's edge. A slanting or winding channel that only just fits the vessel can be missed. In trials, a gap had to be up to 0.7 of a cell wider than the vessel, so smaller cells miss less.
-- **Check for survey dates in the future** before you add a survey. The library has no clock, so it doesn't refuse them. A survey whose year is mistyped as 2062 governs its cells until it's withdrawn, hides any shoal that's surveyed there in the meantime, and isn't reported as old. A vessel could be sent over that shoal. The planner refuses to `add` a survey from after today, by the computer's local date, with "that date is in the future". A wrong date that's already past can't be seen.
-- **Bad input** is refused, and changes nothing.
-- **Running out of memory** ends the process, unless you make the call as [shown below](#survive-running-out-of-memory).
-- **Threads** may read one chart at once, but nothing else may use it during an add, a correction or a withdrawal.
-
-On 2,000 by 2,000 cells of open water, with a vessel 100 cells wide, ten berths behind one shoal took under 3 s and 380 MB, and on 6,000 by 6,000, 31 s and 3.3 GB. Berths that cross different shoals share less work: ten with a depth each took 14 s on the smaller chart. An add checks the id of every survey, so adding 100,000 small ones took 8 s. A withdrawal rereads all the surveys that remain, at some 70 million readings a second.
-
-A request passes over unsurveyed cells at the start, and they take memory, but each further berth only works on the surveyed water. These passages were for the same vessel, in a channel 300 cells wide, to berths with a depth each. slow/sparse.sh runs the last two.
-
-| The chart | Its water | One berth | 20 berths | Memory |
-|-|-|-|-|-|
-| 3,000 by 300 | all of it | 0.2 s | 3.5 s | 70 MB |
-| 6,000 by 6,000 | the same strip | 0.5 s | 4 s | 1.1 GB |
-| 8,000 by 8,000 | along two sides | 4 s | 25 s | 4.9 GB |
-
-## Correct a survey
-
-If a survey was reduced with the wrong tide, `harbor_Chart_correct` adds a number of centimeters to each of its readings. They become deeper, or shallower if the amount is negative, and may pass through zero. Cell depths, passages and dredging plans use the corrected readings from then on. This makes survey 1 of the example above 30 cm shallower:
-
-```c
-  if (harbor_Chart_correct(&chart, 1, -30).kind != harbor_NothingOrCorrectionError_ok) return 1;
+```sh
+stet release harbor.stet --lib c -o out
+cc -O2 -iquote out example.c out/libharbor.a -pthread -o out/example
+out/example
 ```
 
-- **The survey keeps its id and its date,** so an old survey is still old. Readings that a newer survey covers are corrected too.
-- **Corrections add up,** and the opposite amount undoes one. The opposite of INT32_MIN doesn't fit an int32_t, so it takes two calls. Your files aren't changed, so repeat the corrections if you add the survey again.
-- **Of two surveys from one day,** the shallower reading still governs, so a correction can pass a cell from one to the other. If they read 1000 and 1020, and the first is corrected by 50, the cell shows 1020.
-- **A refusal** is `no_such_survey`, or `invalid_depth` with the index of the first reading, in the order that you gave them, that would be outside -2,147,483,647 to 2,147,483,647.
-
-In the planner, `correct ID CM` does the same, and prints nothing. A refusal ends it with "there's no such survey" or "reading N would have no real depth", where N counts from 1.
-
-A correction needs no memory. Like a withdrawal, it rereads every survey: with ten that each cover 2,000 by 2,000 cells, it took 0.2 s.
-
-## Plan the dredging
-
-`harbor_Chart_dredging_plans` takes the same request and berths, a required depth, and the protected cells, such as those over a pipeline. It plans each berth on its own, so two berths' volumes may include the same cuts. It never changes the chart. To try it, put this in the example above, before the chart is dropped:
-
-```c
-  harbor_Cell pipeline = {.column = 0, .row = 0};
-  harbor_DredgingAnswerListOrDredgingError plans = harbor_Chart_dredging_plans(
-      &chart, &request, (harbor_CellSlice){&berth, 1}, 1200, (harbor_CellSlice){&pipeline, 1});
-  if (plans.kind != harbor_DredgingAnswerListOrDredgingError_ok) return 1;
-
-  if (plans.ok.data[0].kind == harbor_DredgingAnswer_found) {
-    const harbor_DredgingPlan *plan = &plans.ok.data[0].found;
-    // Prints "6250 m3, shoals: 1".
-    printf("%lld m3, shoals: %zu\n", (long long)plan->volume_m3, plan->shoals.size);
-  } else {
-    puts("no plan");
-  }
-
-  harbor_drop_DredgingAnswerList(&plans.ok);
-```
-
-- **A cell's cut** is the required depth less its own, if it's shallower. Unsurveyed water is never crossed or dredged, and a protected cell is crossed only if it needs no cut.
-- **The route** has the least work, and of those it's a shortest. Work is the sum of the cuts under the vessel at the entrance and, at each later waypoint, of those that weren't under it at the one before.
-- **The least work isn't always the least volume.** A cell that the vessel leaves and meets again, as at a tight bend, counts twice in choosing the route, though only once in the plan. So a route with less to dredge can be passed over.
-- **A plan** has the route, the old surveys that it relies on, and the cuts. Cuts that touch by a side or a corner form a shoal, and shoals come in the order that the vessel meets them. Each shoal's volume, and the plan's, is summed exactly and then rounded up to whole cubic meters, so the shoals can add up to more than the plan.
-- **Without a plan,** a berth is blocked or unreachable just as for a passage. Otherwise the answer is `protected` if every route needs a protected cell cut, or `too_much` if the volume doesn't fit an int64_t.
-
-In the planner, `protect COLUMN ROW` holds from then on, and `dredge COLUMN ROW WIDTH_CM DATE DEPTH_CM` plans every berth. At the end of the demo, 11 m takes 1,388 m³ by the south channel. This is the plan once a pipeline there is protected, where `X` is a cut and `P` is protected. A shoal's place is its first cell, by row and then column.
+It prints this.
 
 ```text
-Phosphates, width 5000 cm, depth 1100 cm: dredge 15960 m3
-  shoal at (8, 2): 15 cells, 15960 m3
+950 cm at column 1, old surveys: 1
+dredge 6250 m3
+920 cm at column 1, old surveys: 1
+dredge 7750 m3
+```
+
+There are two more calls. `harbor_Chart_withdraw` takes a survey out, and `harbor_Chart_sounding` gives a cell's depth and the survey that governs it. out/harbor.h describes every type and refusal.
+
+## What to know before you rely on it
+
+Threads may read one chart at once, but nothing else may use it during an add, a correction or a withdrawal. Running out of memory ends the process, unless you make the call as [shown below](#survive-running-out-of-memory).
+
+### Surveys
+- Depths are whole centimeters below one datum, and are negative on a bank that dries. Leave land out of your surveys.
+- Of two surveys from one day, the shallower reading governs. So a survey taken after dredging only replaces one from an earlier day. To replace one from the same day, withdraw that one.
+- **Check for dates in the future before you add a survey.** The library has no clock, and takes surveys as given. One that's mistyped as 2062 governs its cells until it's withdrawn, hides any shoal that's surveyed there in the meantime, and isn't reported as old. A vessel could be sent over that shoal. A wrong date that's already past can't be seen, even by the planner.
+- A correction keeps the survey's id and date, so an old survey is still old. It also changes readings that a newer survey covers, and may take a reading through zero.
+- Corrections add up, and undoing one of INT32_MIN takes two calls. Your files aren't changed, so repeat the corrections if you add the survey again.
+- A correction can pass a cell to another survey from the same day. If they read 1000 and 1020, and the first is corrected by 50, the cell shows 1020.
+
+### Routes
+- **A passage is returned however shallow it is,** so compare its depth with the draft and the tide.
+- The vessel is a disc as wide as its clearance. It starts and ends on the centers of the entrance's cell and the berth's, so both have to be half that width from quays and from the chart's edge.
+- A route runs through the centers and corners of cells, along rows, columns and diagonals. Its waypoints count half cells, so one is `x * cell_cm / 2` centimeters from the chart's edge. In its length, half a cell's diagonal counts as 70/99 of a cell.
+- **A slanting or winding channel that only just fits the vessel can be missed,** even on a straight line between two cells' centers. A vessel that steers at other angles may find a deeper way, a shorter one or less to dredge, or reach a berth that's called unreachable. In trials, a gap had to be up to 0.7 of a cell wider than the vessel, so smaller cells miss less.
+- **Dredging the limiting cell may not be enough,** since cells beside it, or a later shoal, can be just as shallow. Where cells tie, a cut away from the route may also deepen the passage without it.
+- **An old survey that turns the route away isn't reported.** Only those under the route are listed, and age never changes a route. If a reading from 1990 shows a shoal on the direct way, the passage or the plan goes around it, and nothing tells you that a new survey there might save the dredging.
+
+### Dredging plans
+- A plan never changes the chart. Each berth is planned on its own, so two berths' volumes may include the same cuts.
+- A cell's *cut* is the required depth less its own, if it's shallower. Cuts that touch by a side or a corner form a *shoal*. Volumes are rounded up to whole cubic meters, so the shoals can add up to more than the plan.
+- A plan's route has the least *work*. That's the sum of the cuts under the vessel at the entrance and, at each later waypoint, of those that weren't under it at the one before.
+- **The least work isn't always the least volume.** A cell that the vessel leaves and meets again counts twice in choosing the route, though only once in the plan. No limit on the difference is proved, and at a tight bend one plan had almost twice the volume of another route.
+
+## The planner
+
+The planner is a small caller that reads commands from standard input. Once the library is built, these run its demo, in which sand shoals a channel and a dredger clears it.
+
+```sh
+cc -O2 -iquote out hosts/c/planner.c out/libharbor.a -pthread -o out/planner
+out/planner < demo/plan.txt
+```
+
+This is its first answer.
+
+```text
+Phosphates, width 5000 cm: 1030 cm, limited at (9, 7) by survey 1 of 2019-05-14
   relies on old survey 1 of 2019-05-14
   ......##########################
   ......##########..........######
-  ........XXXXX.............######
-  ....ooooXXXXXooooooooooo..######
-  ...oo...XXXXX.............######
-  ..oo..########....#####.########
-  ......########....#####.########
-  .........:P.......###.........##
-  .........:P.......###.........##
-  .........:P.......###.........##
+  ........:::::.............######
+  ........:::::....ooooooo..######
+  ........:::::...oo........######
+  ..o...########.oo.#####.########
+  ...o..########.o..#####.########
+  ....o....X.....o..###.........##
+  .....ooooooooooo..###.........##
+  ..................###.........##
   ......##########################
 ```
 
-On 2,000 by 2,000 cells, with a vessel 100 cells wide, ten berths behind one bar took 4 s and 450 MB. With every cell too shallow they took 12 to 20 s and 520 MB, and on 4,000 by 4,000, 66 s and 1.9 GB. At the end of a shallow channel that winds through all of the smaller chart, they took 17 s and 1.2 GB.
+On a map, `o` is the route, `:` is shallower water and `#` is unsurveyed. `X` is a passage's limiting cell or a plan's cut, and `P` is protected.
+
+| Command | What it does |
+|-|-|
+| `chart COLUMNS ROWS CELL_CM` | It makes the chart. It has to come first, and only once. |
+| `add ID DATE FILE` | It adds a survey, whose file has a line `COLUMN ROW DEPTH_CM` for each reading. |
+| `correct ID CM` | It adds CM, which may be negative, to each of that survey's readings. |
+| `withdraw ID` | It takes that survey out. |
+| `berth NAME COLUMN ROW` | It adds a berth. |
+| `plan COLUMN ROW WIDTH_CM DATE` | It prints each berth's passage from that entrance. A survey from before DATE is old. |
+| `protect COLUMN ROW` | It keeps later dredging plans from cutting that cell. |
+| `dredge COLUMN ROW WIDTH_CM DATE DEPTH_CM` | It prints each berth's dredging plan for that depth. A shoal's place is its first cell, by row and then column. |
+
+- A date is written YYYY-MM-DD. An id is a signed number of 64 bits, and the other numbers have 32. A line that begins with `#` is a comment.
+- The first mistake ends the planner, with a message and status 1. What it has printed by then is kept. Its messages count readings from 1.
+- It refuses a survey from after today, by the computer's local date.
+- It refuses a survey's file that's empty or doesn't end with a line feed, since the file may be cut short. For a survey with no readings, give the file a comment line.
+- **A cut just after a line ending can't be seen.** The readings after it are lost without warning, and an older survey may then hide a shoal. So compare a copy's size or checksum with the original's.
 
 ## Survive running out of memory
 
@@ -197,59 +195,65 @@ static harbor_TryStatus ask_for_plans(const harbor_Chart *chart, const harbor_Re
 - **To cap a request's memory,** start with `harbor_Heap heap = {.limit = bytes}`.
 - **If an add or a withdrawal runs out,** its chart is lost, and may show false depths. Don't use or drop it, and build another from your files. The lost chart leaks, unless it was made with a heap of its own, which every add, correction, withdrawal and drop of it then has to use.
 
+## Time and memory
+
+These were measured on one machine, where times vary by up to half from run to run. The vessel is 100 cells wide, and the memory is that of the whole process.
+
+| Call | Chart, in cells | Case | Time | Memory |
+|-|-|-|-|-|
+| Passages | 2,000 by 2,000 | 10 berths behind one shoal | 1.3 s | 370 MB |
+| | 6,000 by 6,000 | the same | 12 s | 3.4 GB |
+| | 2,000 by 2,000 | 10 berths with a depth each | 7 s | 380 MB |
+| | 3,000 by 300 | a channel 300 cells wide, to 1 berth and to 20 with a depth each | 0.2 s and 1.7 s | 70 MB |
+| | 6,000 by 6,000 | the same channel, and the rest land | 0.3 s and 1.9 s | 1.1 GB |
+| | 8,000 by 8,000 | such a channel along two sides | 2 s and 13 s | 4.9 GB |
+| Dredging plans | 2,000 by 2,000 | 10 berths behind one bar | 2 s | 430 MB |
+| | 2,000 by 2,000 | 10 berths, with every cell too shallow | 8 s | 510 MB |
+| | 2,000 by 2,000 | the same, for a vessel 400 cells wide | 23 s | 640 MB |
+| | 2,000 by 2,000 | 10 berths, past a shallow channel that winds through it all | 10 s | 910 MB |
+| | 4,000 by 4,000 | 10 berths, with every cell too shallow | 42 s | 1.9 GB |
+| Adds | 2,000 by 2,000 | 100,000 surveys of one reading | 2 s in all | 100 MB |
+| A withdrawal or a correction | 2,000 by 2,000 | 10 surveys that each cover it | 0.1 s | 670 MB |
+
+Berths that cross different shoals share less work. Unsurveyed cells take memory, and a request passes over them at the start, but each further berth only works on the surveyed water. An add checks the id of every survey, and a withdrawal or a correction rereads every survey.
+
 ## What's proved
 
-These hold for charts of any size, after any adds, corrections and withdrawals. Here a route is one that runs through the centers and corners of cells, in eight directions: along a row, a column or a diagonal.
+These hold for charts of any size, after any adds, corrections and withdrawals. A route here is one that runs through the centers and corners of cells, as above. The claims are on the exports in harbor.stet, and AGENTS.md says where their wording is.
 
-The claims are on the exports in harbor.stet, and promises.stet and plan_promises.stet have the exact wording for an answer. plan_laws.stet compares plans with passages, and correction_laws.stet compares a chart before and after a correction.
+### The chart
+- A cell shows the shallowest reading from the newest surveys that measured it, or no depth if none did. Of two surveys that tie, the lower id is named. Routes are planned on those depths.
+- After a withdrawal, the chart equals one that never had that survey. The order of adding affects no depth.
+- A correction adds its amount to each of that survey's readings, allocates no memory, and changes no cell that the survey didn't measure. Its opposite, if that fits an int32_t, restores the chart.
+- A cell that the corrected survey governs changes by exactly the amount, unless that's positive and another survey measured the cell on the same day. Then it may deepen by less, or not at all.
 
-**The chart**
-- The depth that C reads for a cell is the shallowest reading from the newest surveys that measured it, and there's none if no survey did. Of two surveys that tie, the lower id is named. Routes are planned on the same depths.
-- After a withdrawal, the chart equals one that never had that survey. The order of adding doesn't affect any depth either.
+### Refusals
+- A survey is accepted exactly when its id is new, its date is valid, and its readings are on the chart and in range. A valid date is a Gregorian day in the years 0 to 9999, and depths range from -2,147,483,647 to 2,147,483,647.
+- A correction is accepted exactly when its survey is in the chart and every reading stays in range, even one that governs no cell.
+- A request is answered exactly when its width is positive, its date is valid, its cells are on the chart, and any required depth is in range.
+- A refusal changes nothing, gives a true reason, and has the index of the first reading or cell with that fault. Which of several faults is named isn't promised.
 
-**Corrections**
-- A correction adds its amount to each of that survey's readings, and changes nothing else about any survey. It allocates no memory.
-- It changes no cell that the survey didn't measure.
-- A cell that the survey governs changes by exactly the amount, and that survey still governs it. But if the amount is positive and another survey measured the cell on the same day, the cell may deepen by less, or not at all.
-- Once a correction is accepted, so is its opposite, if that fits an int32_t. The chart then equals what it was, so every answer does.
-
-**Refusals**
-- A survey is accepted exactly when its id is new, its date is valid, and its readings are on the chart and not INT32_MIN. A refused one changes nothing.
-- A correction is accepted exactly when its survey is in the chart, and every reading would stay within -2,147,483,647 to 2,147,483,647. A refused one changes nothing.
-- A request is answered exactly when its width is positive, its date is valid, and its entrance and berths are on the chart. One for dredging plans also needs a depth that isn't INT32_MIN, and its protected cells on the chart.
-- A date is valid exactly when it's a day of the Gregorian calendar in the years 0 to 9999.
-- A refusal gives a true reason, and its index is that of the first reading, berth or protected cell with that fault. If the input has several faults, which of them is named isn't promised.
-
-**Passages**
-- A route joins the entrance to the berth. Every cell in its clearance width, at the waypoints and between them, is surveyed and at least as deep as the passage.
-- No other route is deeper, and none that's as deep is shorter.
+### Passages
+- A route joins the entrance to the berth, and every cell under the vessel along the way is surveyed and at least as deep as the passage. No other route is deeper, and none that's as deep is shorter.
 - The entrance or a berth is called blocked only if the vessel doesn't fit in surveyed water there. A berth is called unreachable only if no route to it keeps to surveyed water.
-- The limiting cell is in the clearance width, and has exactly the passage's depth. If several cells there do, it's the first along the route that has to be dredged: dredging it and the later ones opens a deeper route, and dredging only the later ones doesn't. Cells that the vessel meets together count in order of row, and then of column.
-- The old surveys are exactly those from before the given date that govern a cell in the clearance width. Each is listed once, oldest first, and then by id.
+- The limiting cell is under the route, and has exactly the passage's depth. Of several such cells, it's the first that has to be dredged: dredging it and the later ones opens a deeper route, and dredging only the later ones doesn't. Cells that the vessel meets together count by row and then column.
+- The old surveys are exactly those from before the request's date that govern a cell under the route. Each is listed once, oldest first, and then by id.
 
-**Dredging plans**
-- Once a survey shows just a plan's cells at the required depth, and is newer than those that governed them, that berth's passage is at least that deep.
-- A berth gets a plan with no cuts exactly when its passage is already that deep.
-- No plan cuts a protected cell or crosses unsurveyed water.
-- A plan's route joins the entrance to the berth. Of the routes that keep to surveyed water and need no protected cell cut, none takes less work, and none that takes as little is shorter.
-- A plan lists exactly the cells in the clearance width that need a cut, each once, with its depth and its cut. Each shoal is in one piece, with its cells by row and then column. No two shoals touch, and they come in the order that the vessel meets them.
-- Each volume is the exact one, rounded up. The old surveys follow the same rule as a passage's.
-- The answer is blocked or unreachable exactly when a passage's is. The answer is `protected` exactly when there are routes and they all need a protected cell cut. It's `too_much` only if a route with the least work has a volume that doesn't fit an int64_t.
+### Plans
+- Once a newer survey shows just a plan's cells at the required depth, that berth's passage is at least that deep. A berth gets a plan with no cuts exactly when its passage is that deep already.
+- A plan's route joins the entrance to the berth, keeps to surveyed water and needs no protected cell cut. No such route takes less work, and none that takes as little is shorter.
+- A plan lists exactly the cuts that its route needs, with exact volumes, rounded up, and the old surveys as for a passage. Each shoal is in one piece, with its cells by row and then column. No two shoals touch, and they come in the order that the vessel meets them.
+- The answer is blocked or unreachable exactly when a passage's is, and `protected` exactly when there are routes and they all need a protected cell cut. It's `too_much` only if a route with the least work has a volume that doesn't fit an int64_t.
 
-**Every call finishes, and doesn't stop the caller's program,** given enough memory. The one exception is a route too large to count, which would take some 10^17 waypoints or 10^28 cuts.
+### Every call
+Every call finishes, and doesn't stop the caller's program, given enough memory. The one exception is a route too large to count, which would take some 10^17 waypoints or 10^28 cuts.
 
-### Where the proofs stop
-- A vessel that steers at other angles may find a deeper way, a shorter one or less to dredge, or reach a berth that's called unreachable. That's so even on a straight line between two cells' centers. In a route's length, half a cell's diagonal counts as 70/99 of a cell.
-- A plan has the least work, which isn't always the least volume. No limit on the difference is proved, and at a tight bend one plan had almost twice the volume of another route.
-- Surveys are taken as given. The newest is the one with the latest date, even if that's in the future.
-- Dredging the limiting cell may not be enough, since cells beside it, or a later shoal, can be just as shallow. Where cells tie, a cut away from the route may also deepen the passage without it.
-- Nothing is proved about how much time or memory a call takes. The figures above were measured.
-- The proofs are of the Stet code. They assume that C passes valid pointers and sizes, and keeps to the rule on threads.
+The proofs are of the Stet code. They assume that C passes valid pointers and sizes, and keeps to the rule on threads. They say nothing about how much time or memory a call takes, except that a correction allocates none.
 
-### Only tested
-- Which of several equally good routes is returned, for a passage or a plan, and that a berth gets the same one alone as with other berths.
-- The C interface, threads that share a chart, and the planner, including its refusal of future dates and of files that are cut short. The scripts in test/ run the programs in hosts/c/, some of them on 2,000 by 2,000 cells.
-- That unsurveyed cells don't slow each further berth. hosts/c/test_sparse.c compares harbors that are mostly land with ones that have the same amount of water and no land.
-- That a request which runs out of memory keeps the chart, and gives back what it took. hosts/c/test_memory.c is compiled with the two functions above, and has each allocation fail in turn.
+## What's only tested
+- Tests check which of several equally good routes is returned, and that a berth gets the same one alone as with other berths.
+- The scripts in test/ try the C interface, threads that share a chart, the planner and the C code on this page.
+- hosts/c/test_sparse.c checks that unsurveyed cells don't slow each further berth, and slow/sparse.sh runs it at full size.
+- hosts/c/test_memory.c has each allocation fail in turn, and checks that the request keeps the chart and gives back what it took.
 
-In case a claim itself is wrong, answers are also compared with two slow models. tests/histories.tests adds, corrects and withdraws random surveys in harbors of up to 28 by 28 or 130 by 6 cells, with six sizes of cell, and checks every cell and every part of each answer. tests/random_plans.tests does the same for dredging plans. passage.tests sweeps a vessel between its waypoints, on grids of up to 9 by 9.
+In case a claim itself is wrong, the tests also compare answers with two slow models, in random harbors of up to 28 by 28 or 130 by 6 cells.

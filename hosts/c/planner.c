@@ -1,20 +1,5 @@
-// A small planning program. It reads these commands from standard input, one to a line:
-//
-//   chart COLUMNS ROWS CELL_CM      comes first
-//   add ID YYYY-MM-DD FILE          FILE has a line "COLUMN ROW DEPTH_CM" for each reading,
-//                                   and the date can't be after today
-//   correct ID CM                   adds CM, which may be negative, to each of that survey's readings
-//   withdraw ID
-//   berth NAME COLUMN ROW
-//   plan COLUMN ROW WIDTH_CM DATE   from that entrance; a survey from before DATE is old
-//   protect COLUMN ROW              from here on, no dredging plan cuts that cell
-//   dredge COLUMN ROW WIDTH_CM DATE DEPTH_CM
-//                                   like plan, but says what to dredge for that depth
-//
-// An ID is a signed number of 64 bits, and the other numbers have 32.
-//
-// A line that begins with # is a comment. The first mistake ends the program. A survey's file has
-// to end with a line feed, though the last command needn't.
+// A small planning program. It reads commands from standard input, one to a line. README.md lists
+// them, under "The planner".
 #include <ctype.h>
 #include <errno.h>
 #include <inttypes.h>
