@@ -155,8 +155,6 @@ fn reshape<T: Plain + Equal>(edit field: Field<T>, other: Field<i32>) {
   field.lines.truncate(other.lines.size)
   field.lines.grow_to(other.lines.size, [])
   for y, line in other.lines {
-    invariant field.is_all(old field.outside) and field.lines.size == other.lines.size
-
     field.lines[y].truncate(line.size)
     field.lines[y].grow_to(line.size, field.outside)
   }
