@@ -22,3 +22,5 @@
 - "Too much" is judged on the route that a plan would take, even if another route's volume would fit.
 - The planner refuses a line that has a control character, apart from tabs and its ending, since the file may be damaged.
 - The planner refuses a protected cell that's off the chart at the next `dredge`, and not at `protect` or `plan`.
+- The planner checks whether a survey's date is in the future before it opens the file.
+- The planner lets two berths share a name, prints nothing for a request with no berths, and keeps what it printed before a mistake.

@@ -71,7 +71,7 @@ int main(void) {
 }
 ```
 
-Build the library, and then build and run the program.
+These commands build the library and the program, and run it.
 
 ```sh
 stet release harbor.stet --lib c -o out
@@ -100,7 +100,6 @@ Threads may read one chart at once, but nothing else may use it during an add, a
 - **Check for dates in the future before you add a survey.** The library has no clock, and takes surveys as given. One that's mistyped as 2062 governs its cells until it's withdrawn, hides any shoal that's surveyed there in the meantime, and isn't reported as old. A vessel could be sent over that shoal. A wrong date that's already past can't be seen, even by the planner.
 - A correction keeps the survey's id and date, so an old survey is still old. It also changes readings that a newer survey covers, and may take a reading through zero.
 - Corrections add up, and undoing one of INT32_MIN takes two calls. Your files aren't changed, so repeat the corrections if you add the survey again.
-- A correction can pass a cell to another survey from the same day. If they read 1000 and 1020, and the first is corrected by 50, the cell shows 1020.
 
 ### Routes
 - **A passage is returned however shallow it is,** so compare its depth with the draft and the tide.
@@ -108,7 +107,7 @@ Threads may read one chart at once, but nothing else may use it during an add, a
 - A route runs through the centers and corners of cells, along rows, columns and diagonals. Its waypoints count half cells, so one is `x * cell_cm / 2` centimeters from the chart's edge. In its length, half a cell's diagonal counts as 70/99 of a cell.
 - **A slanting or winding channel that only just fits the vessel can be missed,** even on a straight line between two cells' centers. A vessel that steers at other angles may find a deeper way, a shorter one or less to dredge, or reach a berth that's called unreachable. In trials, a gap had to be up to 0.7 of a cell wider than the vessel, so smaller cells miss less.
 - **Dredging the limiting cell may not be enough,** since cells beside it, or a later shoal, can be just as shallow. Where cells tie, a cut away from the route may also deepen the passage without it.
-- **An old survey that turns the route away isn't reported.** Only those under the route are listed, and age never changes a route. If a reading from 1990 shows a shoal on the direct way, the passage or the plan goes around it, and nothing tells you that a new survey there might save the dredging.
+- **An old survey that turns the route away isn't reported.** Only those under the route are listed, and age never changes a route. A route goes around a shoal that was measured in 1990, and nothing tells you that a new survey there might save dredging.
 
 ### Dredging plans
 - A plan never changes the chart. Each berth is planned on its own, so two berths' volumes may include the same cuts.
@@ -118,7 +117,7 @@ Threads may read one chart at once, but nothing else may use it during an add, a
 
 ## The planner
 
-The planner is a small caller that reads commands from standard input. Once the library is built, these run its demo, in which sand shoals a channel and a dredger clears it.
+The planner is a small caller that reads commands from standard input. Once the library is built, you can run its demo.
 
 ```sh
 cc -O2 -iquote out hosts/c/planner.c out/libharbor.a -pthread -o out/planner
@@ -147,7 +146,7 @@ On a map, `o` is the route, `:` is shallower water and `#` is unsurveyed. `X` is
 
 | Command | What it does |
 |-|-|
-| `chart COLUMNS ROWS CELL_CM` | It makes the chart. It has to come first, and only once. |
+| `chart COLUMNS ROWS CELL_CM` | It makes the chart, and comes first. |
 | `add ID DATE FILE` | It adds a survey, whose file has a line `COLUMN ROW DEPTH_CM` for each reading. |
 | `correct ID CM` | It adds CM, which may be negative, to each of that survey's readings. |
 | `withdraw ID` | It takes that survey out. |
@@ -157,14 +156,14 @@ On a map, `o` is the route, `:` is shallower water and `#` is unsurveyed. `X` is
 | `dredge COLUMN ROW WIDTH_CM DATE DEPTH_CM` | It prints each berth's dredging plan for that depth. A shoal's place is its first cell, by row and then column. |
 
 - A date is written YYYY-MM-DD. An id is a signed number of 64 bits, and the other numbers have 32. A line that begins with `#` is a comment.
-- The first mistake ends the planner, with a message and status 1. What it has printed by then is kept. Its messages count readings from 1.
+- The first mistake ends the planner, with a message and status 1. Its messages count readings from 1.
 - It refuses a survey from after today, by the computer's local date.
 - It refuses a survey's file that's empty or doesn't end with a line feed, since the file may be cut short. For a survey with no readings, give the file a comment line.
 - **A cut just after a line ending can't be seen.** The readings after it are lost without warning, and an older survey may then hide a shoal. So compare a copy's size or checksum with the original's.
 
 ## Survive running out of memory
 
-Make each request inside `harbor_TRY` (out/harbor_rt.h), with a new heap of its own. If it runs out at any point, the status is `harbor_OUT_OF_MEMORY`, the chart is kept, and all the memory that the request took is given back. Here `use_passages` and `use_plans` are your own functions, which get the answers or the refusal.
+Make each request inside `harbor_TRY` (out/harbor_rt.h), with a new heap of its own. If it runs out at any point, the status is `harbor_OUT_OF_MEMORY`, the chart is kept, and all the memory that the request took is given back. Here `use_passages` and `use_plans` are your own functions.
 
 ```c
 static harbor_TryStatus ask_for_passages(const harbor_Chart *chart, const harbor_Request *request,
@@ -219,13 +218,13 @@ Berths that cross different shoals share less work. Unsurveyed cells take memory
 
 ## What's proved
 
-These hold for charts of any size, after any adds, corrections and withdrawals. A route here is one that runs through the centers and corners of cells, as above. The claims are on the exports in harbor.stet, and AGENTS.md says where their wording is.
+These hold for charts of any size, after any adds, corrections and withdrawals. They count only routes through the centers and corners of cells. The claims are on the exports in harbor.stet.
 
 ### The chart
 - A cell shows the shallowest reading from the newest surveys that measured it, or no depth if none did. Of two surveys that tie, the lower id is named. Routes are planned on those depths.
 - After a withdrawal, the chart equals one that never had that survey. The order of adding affects no depth.
 - A correction adds its amount to each of that survey's readings, allocates no memory, and changes no cell that the survey didn't measure. Its opposite, if that fits an int32_t, restores the chart.
-- A cell that the corrected survey governs changes by exactly the amount, unless that's positive and another survey measured the cell on the same day. Then it may deepen by less, or not at all.
+- A cell that the corrected survey governs changes by exactly the amount, unless that's positive and another survey measured the cell on the same day. Then the other may take over: if they read 1000 and 1020, and the first is corrected by 50, the cell shows 1020.
 
 ### Refusals
 - A survey is accepted exactly when its id is new, its date is valid, and its readings are on the chart and in range. A valid date is a Gregorian day in the years 0 to 9999, and depths range from -2,147,483,647 to 2,147,483,647.
