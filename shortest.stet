@@ -2,7 +2,6 @@
 
 part proofs/shortest
 
-import hint
 import ./lattice {
   Field, Move, Path, Waypoint, are_neighbors, is_route, joins, route_length, same_shape,
   step_length,
@@ -68,7 +67,6 @@ pub fn distances_from(
   claim keeps_to_depth(result, least, depth) and can_be_traced(result, start)
   claim every goal in goals { none_is_shorter(result.at(goal), least, start, goal, depth) }
 
-  hint.no_inline()  // Inside its caller, the loop takes more instructions.
   var distances = blank, queues = Queues {}
   distances.set(start, 0)
   queues.straight.push_back(Visit { point: start, distance: 0 })

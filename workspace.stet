@@ -52,8 +52,9 @@ pub fn Workspace.new(approach: Approach) -> Workspace {
   }
 }
 
-// Fills in `distances`, by routes that are at least `depth` deep, as far as these goals.
-pub fn Workspace.find_distances(edit self, depth: Depth, take goals: List<Waypoint>) {
+// Fills in `distances`, by routes that are at least `depth` deep, as far as these goals. Without
+// `inline`, the search's loop takes about 1% more instructions.
+pub inline fn Workspace.find_distances(edit self, depth: Depth, take goals: List<Waypoint>) {
   proved require depth <= @approach.least.at(@approach.start)
 
   claim never panics except [shortest.route_is_too_long]
